@@ -1,0 +1,31 @@
+import ./scenes { all_scenes, ladder }
+import ./situation { all_situations }
+
+test "a letter tells its situation" {
+  situation = Situation { trouble: :borrowing, was_promised: true, has_hard_times: true }
+  letter = Letter { writer: "Mrs. Abbott", offender: "Walt", scene: ladder, situation, wording: 3 }
+  expect letter.body()
+    == [
+      "My neighbor Walt borrowed my ladder in April, and a young tree now grows in my gutter.",
+      "He has never kept anything of mine before.",
+      "He gave me his word I would have it by Sunday.",
+      "He has not been the same since his old dog died.",
+      "As to favors, I owe him none.",
+      "The town has not got wind of it yet.",
+    ].join(" ")
+}
+
+test "no two situations get the same letter, and no blank is left unfilled" {
+  for scene in all_scenes {
+    for wording in 0..7 {
+      var bodies = Set<Text>()
+      for situation in all_situations().filter(it => it.trouble == scene.trouble) {
+        body = Letter { writer: "Mr. Pruitt", offender: "Lee", scene, situation, wording }.body()
+        expect body.contains("Lee") and not body.contains("<")
+        bodies.add(body)
+      }
+
+      expect bodies.size == 32
+    }
+  }
+}
