@@ -19,10 +19,32 @@ pub fn Column.rule(self) -> Rule {
   Rule { fact: @letter.situation.fact(@reason), advice: @advice }
 }
 
-pub type Archive { pub readonly columns: List<Column> = [] }
+// A distinction names a fact of the new case that the quoted one lacks.
+pub type Defense = distinction(Fact) | withdrawal | silence
+
+// The answer to a complaint that quoted the column at `cited` against the one at `challenged`. It's
+// about the rule, so it also reaches other columns that state the same one.
+pub data Reply { rule: Rule, cited: Size, challenged: Size, defense: Defense }
+
+pub type Archive { pub readonly columns: List<Column> = [], pub readonly replies: List<Reply> = [] }
+  claim every reply in @replies { is_sound(reply, @columns) }
   // What was printed never changes.
   claim every method { @columns.size >= (old @columns).size }
   claim every method { @columns[..(old @columns).size] == old @columns }
+  claim every method { @replies.size >= (old @replies).size }
+  claim every method { @replies[..(old @replies).size] == old @replies }
+
+// The reply answers a fair accusation, and any distinction that it draws is real.
+spec fn is_sound(reply: Reply, columns: [Column]) -> Bool {
+  if not (reply.cited < reply.challenged < columns.size) { return false }
+  earlier = columns[reply.cited]
+  later = columns[reply.challenged]
+  reply.rule == earlier.rule()
+    and is_fair_accusation(earlier, later)
+    and if reply.defense is :distinction(fact) {
+      later.letter.situation.has(fact) and not earlier.letter.situation.has(fact)
+    }
+}
 
 pub fn Archive.new() -> Archive { Archive {} }
 
@@ -32,12 +54,48 @@ pub fn Archive.publish(edit self, take column: Column) {
   @columns.push(column)
 }
 
-// Whether the latest column departs from the one at `at`.
+// Whether this reply takes back the column, which is at `at`.
+fn Reply.withdraws(self, column: Column, at: Int) -> Bool {
+  @defense is :withdrawal and @rule == column.rule() and at < @challenged
+}
+
+// Whether this reply keeps the column from applying to a situation. A distinction only limits the
+// columns whose own cases differ in that way.
+fn Reply.excepts(self, column: Column, situation: Situation) -> Bool {
+  @defense is :distinction(fact)
+    and @rule == column.rule()
+    and situation.has(fact)
+    and not column.letter.situation.has(fact)
+}
+
+pub fn Archive.is_withdrawn(self, at: Int) -> Bool {
+  require 0 <= at < @columns.size
+
+  @replies.any(reply => reply.withdraws(@columns[at], at))
+}
+
+// Whether the column at `at` is neither withdrawn nor distinguished from this situation.
+pub fn Archive.stands(self, at: Int, situation: Situation) -> Bool {
+  require 0 <= at < @columns.size
+
+  // No explanation takes away the advice from the very case that it was given for.
+  claim if situation == @columns[at].letter.situation { result == not @is_withdrawn(at) }
+
+  not @is_withdrawn(at) and not @replies.any(reply => reply.excepts(@columns[at], situation))
+}
+
+// Whether the latest column departs from the one at `at`, and no reply has dealt with that.
 pub fn Archive.is_departure(self, at: Int) -> Bool {
   latest = @columns.size - 1
   if not (0 <= at < latest) { return false }
   rule = @columns[at].rule()
-  rule.advice != @columns[latest].advice and @columns[latest].letter.situation.has(rule.fact)
+  situation = @columns[latest].letter.situation
+  rule.advice != @columns[latest].advice
+    and situation.has(rule.fact)
+    and @stands(at, situation)
+    and not @replies.any(reply => {
+      reply.defense is :silence and reply.rule == rule and reply.challenged == latest
+    })
 }
 
 // Returns the earlier column that someone quotes against the latest one. Of several, the town
@@ -70,4 +128,49 @@ pub fn Archive.complaint(self) -> Size? {
 pub spec fn is_fair_accusation(earlier: Column, later: Column) -> Bool {
   earlier.advice != later.advice
     and not situation.differ(earlier.letter.situation, later.letter.situation, earlier.reason)
+}
+
+// Answers a complaint by naming a difference between the two cases. Returns whether it's accepted.
+pub fn Archive.distinguish(edit self, cited: Size, detail: Detail) -> Bool {
+  require @is_departure(cited)
+  claim @columns == old @columns
+  claim result == situation.differ(
+    @columns[cited].letter.situation,
+    @columns[@columns.size - 1].letter.situation,
+    detail,
+  )
+  claim if result { not @is_departure(cited) } else { @replies == old @replies }
+  claim if result {
+    @replies.last() is some(reply)
+      and reply.cited == cited
+      and reply.defense is :distinction(drawn)
+      and drawn.detail == detail
+  }
+
+  fact = @columns[@columns.size - 1].letter.situation.fact(detail)
+  if @columns[cited].letter.situation.has(fact) { return false }
+  @replies.push(@reply(cited, :distinction(fact)))
+  true
+}
+
+// Answers a complaint by taking back the quoted column.
+pub fn Archive.withdraw(edit self, cited: Size) {
+  require @is_departure(cited)
+  claim @columns == old @columns
+  claim @is_withdrawn(cited) and not @is_departure(cited)
+
+  @replies.push(@reply(cited, :withdrawal))
+}
+
+// Leaves a complaint unanswered, so that both columns stand.
+pub fn Archive.keep_silent(edit self, cited: Size) {
+  require @is_departure(cited)
+  claim @columns == old @columns
+  claim not @is_withdrawn(cited) and not @is_departure(cited)
+
+  @replies.push(@reply(cited, :silence))
+}
+
+fn Archive.reply(self, cited: Size, defense: Defense) -> Reply {
+  Reply { rule: @columns[cited].rule(), cited, challenged: @columns.size - 1, defense }
 }

@@ -29,3 +29,55 @@ test "the most similar case is quoted first" {
   far = column(Situation { trouble: :turns, was_promised: true }, :quiet_word, :promise)
   expect archive_of([far, abbott(), far, column(hard_up, :let_go, :hardship)]).complaint() == 1
 }
+
+fn challenged() -> Archive { archive_of([abbott(), column(hard_up, :let_go, :hardship)]) }
+
+test "only the detail on which the cases differ is accepted" {
+  detail = each(Detail.all)
+  var archive = challenged()
+  expect archive.distinguish(0, detail) == (detail == :hardship)
+  expect (archive.complaint() is none) == (detail == :hardship)
+}
+
+test "identical cases can't be distinguished" {
+  var archive = archive_of([abbott(), column(promised, :let_go, :habit)])
+  expect not archive.distinguish(0, each(Detail.all))
+  expect archive.complaint() == 0 and archive.replies.is_empty()
+}
+
+test "an exception holds for later letters, and the rest of the rule still binds" {
+  var archive = challenged()
+  expect archive.distinguish(0, :hardship)
+  archive.publish(column(Situation { ..hard_up, is_public: true }, :let_go, :hardship))
+  expect archive.complaint() is none
+  archive.publish(column(Situation { ..promised, is_public: true }, :let_go, :gossip))
+  expect archive.complaint() == 0
+}
+
+test "one distinction serves for every column with that rule whose case differs in that way" {
+  also_hard_up =
+    column(Situation { ..hard_up, trouble: :turns, is_habit: true }, :foot_down, :promise)
+  var archive = archive_of([abbott(), also_hard_up, abbott(), column(hard_up, :let_go, :hardship)])
+  expect archive.distinguish(0, :hardship)
+  expect archive.complaint() == 1
+  expect not archive.distinguish(1, :hardship)
+  expect archive.distinguish(1, :habit)
+  expect archive.complaint() is none
+}
+
+test "a withdrawn column is never quoted again, though its rule can be stated afresh" {
+  var archive = challenged()
+  archive.withdraw(0)
+  archive.publish(column(promised, :quiet_word, :trouble))
+  expect archive.complaint() is none
+  archive.publish(abbott())
+  expect archive.is_withdrawn(0) and not archive.is_withdrawn(3)
+}
+
+test "silence ends one complaint, and the old column can be quoted again" {
+  var archive = challenged()
+  archive.keep_silent(0)
+  expect archive.complaint() is none
+  archive.publish(column(hard_up, :let_go, :hardship))
+  expect archive.complaint() == 0
+}
