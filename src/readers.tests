@@ -1,0 +1,47 @@
+import ./samples { archive_of, column }
+
+const promised = Situation { trouble: :borrowing, was_promised: true }
+
+fn abbott() -> Column { column(promised, :foot_down, :promise) }
+
+test "with nothing printed, there's nothing to follow" (reader: Situation) {
+  expect closest(Archive.new(), reader) is none
+}
+
+test "a column is followed if its reason applies, or four other details do" {
+  archive = archive_of([abbott()])
+  only_the_reason = Situation {
+    trouble: :in_laws,
+    is_habit: true,
+    was_promised: true,
+    has_hard_times: true,
+    is_favor_owed: true,
+    is_public: true,
+  }
+
+  expect closest(archive, only_the_reason) == 0
+  expect closest(archive, Situation { trouble: :turns }) == 0
+  expect closest(archive, Situation { trouble: :turns, is_habit: true }) is none
+}
+
+test "the stated reason outweighs a closer likeness" {
+  alike = column(Situation { ..promised, trouble: :turns, is_habit: true }, :let_go, :habit)
+  reader = Situation { ..promised, trouble: :turns }
+  expect closest(archive_of([alike]), reader) == 0
+  expect closest(archive_of([abbott(), alike]), reader) == 0
+  expect closest(archive_of([alike, abbott()]), reader) == 1
+}
+
+test "the newest of equally close columns is followed" {
+  expect closest(archive_of([abbott(), abbott()]), promised) == 1
+}
+
+test "readers respect exceptions and withdrawals" {
+  hard_up = Situation { trouble: :turns, was_promised: true, has_hard_times: true, is_public: true }
+  var archive = archive_of([abbott(), column(hard_up, :let_go, :gossip)])
+  reader = Situation { ..promised, has_hard_times: true }
+  expect closest(archive, reader) == 0
+
+  if each(true, false) { expect archive.distinguish(0, :hardship) } else { archive.withdraw(0) }
+  expect closest(archive, reader) == 1
+}
