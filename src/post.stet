@@ -1,0 +1,89 @@
+// Makes up the people who write in, and their troubles.
+import random
+import ./letter { Letter }
+import ./scenes { Scene, all_scenes, ladder }
+import ./situation { Situation, all_situations }
+
+const townspeople: List<Text> = [
+  "Mr. Pruitt", "Miss Lovejoy", "Mrs. Gantry", "Dr. Oakes", "Mr. Tibbs", "Mrs. Okafor",
+  "Miss Crane", "Mr. Lindqvist", "Mrs. Bellweather", "Deacon Marsh", "Mrs. Kowalski", "Mr. Fenn",
+  "Miss Ames", "Mrs. Delgado", "Mr. Huckaby", "Nurse Whitlock", "Mrs. Yoder", "Mr. Sato",
+  "Miss Purdy", "Judge Bascombe", "Mrs. Quill", "Mr. Novak", "Mrs. Treadway", "Coach Dill",
+  "Miss Haverty", "Mr. Ostrander", "Mrs. Lum", "Major Peavey", "Mrs. Finch", "Mr. Baptiste",
+]
+
+const men: List<Text> = [
+  "Walt", "Earl", "Vernon", "Chester", "Homer", "Lyle", "Otis", "Floyd", "Gus", "Norman", "Clyde",
+]
+
+const women: List<Text> = [
+  "Doris", "Edna", "Mavis", "Lorna", "Hazel", "Velma", "Irene", "Opal", "Bernice", "Maxine", "Fay",
+]
+
+// Deals its cards in a shuffled order, and repeats none until all have been dealt.
+type Deck<T: Copy> { cards: List<T>, dealt: Size = 0 } where not cards.is_empty()
+
+fn shuffled<T: Copy>(take cards: List<T>, edit rng: random.Rng) -> Deck<T> {
+  rng.shuffle(edit cards)
+  Deck { cards }
+}
+
+fn Deck.deal(edit self) -> T {
+  card = @cards[@dealt % @cards.size]
+  @dealt += 1
+  card
+}
+
+pub type Post {
+  rng: random.Rng,
+  // Those who ask for advice are never among those who take it without asking.
+  askers: Deck<Text>,
+  readers: Deck<Text>,
+  askers_scenes: Deck<Scene>,
+  readers_scenes: Deck<Scene>,
+  // Wordings are used in rotation from here, so that letters in a row don't sound alike.
+  first_wording: Size,
+}
+
+pub fn Post.new(take rng: random.Rng) -> Post {
+  people = rng.sample(townspeople, townspeople.size)
+  askers = shuffled(copy people[..12], edit rng)
+  readers = shuffled(copy people[12..], edit rng)
+  askers_scenes = shuffled(all_scenes.filter(scene => scene != ladder), edit rng)
+  readers_scenes = shuffled(all_scenes, edit rng)
+  first_wording = rng.below(420)
+  Post { rng, askers, readers, askers_scenes, readers_scenes, first_wording }
+}
+
+pub fn Post.first_letter(edit self) -> Letter { @letter("Mrs. Abbott", ladder, 0, _ => true) }
+
+// Returns a request for advice, in a situation that's `wanted` if its scene has any such.
+pub fn Post.request(edit self, wanted: fn(Situation) -> Bool) -> Letter {
+  scene = @askers_scenes.deal()
+  @letter(@askers.deal(), scene, @askers_scenes.dealt, wanted)
+}
+
+// Returns the trouble of a reader who doesn't ask, chosen as for `request`.
+pub fn Post.reader(edit self, wanted: fn(Situation) -> Bool) -> Letter {
+  scene = @readers_scenes.deal()
+  @letter(@readers.deal(), scene, @readers_scenes.dealt, wanted)
+}
+
+// Returns the name of someone who reads the column closely.
+pub fn Post.stickler(edit self) -> Text { @readers.deal() }
+
+fn Post.letter(
+  edit self,
+  writer: Str,
+  scene: Scene,
+  turn: Size,
+  wanted: fn(Situation) -> Bool,
+) -> Letter {
+  possible = all_situations().filter(it => it.trouble == scene.trouble)
+  situation = @rng.choice(possible.filter(wanted))
+    else @rng.choice(possible)
+    else panic("every trouble has situations")
+  names = if scene.offender == :man { men } else { women }
+  offender = names[@rng.below(names.size)]
+  Letter { writer, offender, scene, situation, wording: @first_wording + turn }
+}
