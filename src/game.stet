@@ -1,0 +1,187 @@
+// A season of the column. Each week has a letter, an answer, any complaints about the answer, and
+// then news of how the advice in print has been working out.
+import random
+import ./archive { Advice, Archive, Column, Reply }
+import ./letter { Letter }
+import ./post { Post }
+import ./readers { closest }
+import ./situation { Detail, Situation }
+import ./town { Outcome, Town }
+
+pub const season_weeks = 12
+pub const first_subscribers = 300
+pub const fewest_subscribers = 200  // Below this, the editor drops the column.
+const readers_per_week = 2
+
+pub data Complaint { writer: Text, cited: Size }
+
+pub type Ending = finished | dropped
+pub type Stage = advising(Letter) | defending(Complaint) | over(Ending)
+
+pub type Answer = distinguish(Detail) | withdraw | keep_silent
+
+// How it went for someone who followed the column at `followed`.
+pub data Report { letter: Letter, did_ask: Bool, followed: Size, outcome: Outcome }
+
+pub type Event =
+  | printed(Size)
+  | replied(Complaint, Reply)
+  | rejected(Complaint, Detail)
+  | reported(Report)
+
+// How many subscribers an event wins or loses.
+pub fn Event.gain(self) -> Int {
+  match self {
+    :printed(_) => 0
+    :replied(_, reply) => match reply.defense {
+      :distinction(_) => 0
+      :withdrawal => -5
+      :silence => -10
+    }
+    :rejected(_, _) => -5
+    :reported(report) => match report.outcome {
+      :well => 10
+      :badly(_) => -5
+      :terribly(_) => -15
+    }
+  }
+}
+
+pub type Paper {
+  pub readonly town: Town,
+  pub readonly archive: Archive,
+  pub readonly subscribers: Int,
+  post: Post,
+}
+
+pub type Game { pub readonly paper: Paper, pub readonly stage: Stage }
+  claim is_fitting(@stage, @paper.archive)
+
+// Every accusation is one that the archive bears out, and the season only goes on once there are
+// none left.
+spec fn is_fitting(stage: Stage, archive: Archive) -> Bool {
+  match stage {
+    :defending(complaint) => archive.is_departure(complaint.cited)
+    :over(:dropped) => true
+    else => every at in 0..archive.columns.size { not archive.is_departure(at) }
+  }
+}
+
+// A report is about a column that's in print: the writer's own answer, or else the closest one.
+spec fn is_founded(event: Event, archive: Archive) -> Bool {
+  if event is :reported(report) {
+    report.followed < archive.columns.size
+      and if report.did_ask {
+        archive.columns[report.followed].letter == report.letter
+      } else {
+        closest(archive, report.letter.situation) == report.followed
+      }
+  }
+}
+
+pub fn Game.new(seed: u64) -> Game {
+  var rng = random.new(seed)
+  town = Town.new(edit rng)
+  var post = Post.new(rng)
+  stage: Stage = :advising(post.first_letter())
+  Game {
+    paper: Paper { town, archive: Archive.new(), subscribers: first_subscribers, post },
+    stage,
+  }
+}
+
+// Prints an answer to this week's letter, and returns what comes of it.
+pub fn Game.advise(edit self, advice: Advice, reason: Detail) -> List<Event> {
+  require @stage is :advising(_)
+  claim every event in result { is_founded(event, @paper.archive) }
+
+  :advising(letter) = @stage else panic("there's no letter to answer")
+  @paper.archive.publish(Column { letter, advice, reason })
+  (events, stage) = @paper.go_on(:printed(@paper.archive.columns.size - 1))
+  @stage = stage
+  events
+}
+
+// Answers the open complaint, and returns what comes of it.
+pub fn Game.answer(edit self, answer: Answer) -> List<Event> {
+  require @stage is :defending(_)
+  claim every event in result { is_founded(event, @paper.archive) }
+
+  :defending(complaint) = @stage else panic("there's no complaint to answer")
+  event = settle(edit @paper.archive, complaint, answer)
+  (events, stage) = @paper.go_on(event)
+
+  // Whoever complained is still waiting for a real difference.
+  if not (event is :rejected(_, _) and stage is :defending(_)) { @stage = stage }
+  events
+}
+
+fn settle(edit archive: Archive, complaint: Complaint, answer: Answer) -> Event {
+  match answer {
+    :distinguish(detail) => if not archive.distinguish(complaint.cited, detail) {
+      return :rejected(complaint, detail)
+    }
+    :withdraw => archive.withdraw(complaint.cited)
+    :keep_silent => archive.keep_silent(complaint.cited)
+  }
+
+  :replied(complaint, archive.replies[archive.replies.size - 1])
+}
+
+// Carries on from the player's move until they have another to make. Returns all that happened,
+// beginning with the move, and where that leaves them.
+fn Paper.go_on(edit self, move: Event) -> (List<Event>, Stage) {
+  require move is not :reported(_)
+  claim @archive == old @archive
+  claim is_fitting(result.1, @archive)
+  claim every event in result.0 { is_founded(event, @archive) }
+
+  @subscribers += move.gain()
+  if @subscribers < fewest_subscribers { return ([move], :over(:dropped)) }
+  if @archive.complaint() is some(cited) {
+    return ([move], :defending(Complaint { writer: @post.stickler(), cited }))
+  }
+
+  var events = reports(edit @post, @archive, @town)
+  @subscribers += events.sum(event => event.gain())
+  events.insert(0, move)
+  if @subscribers < fewest_subscribers { return (events, :over(:dropped)) }
+  if @archive.columns.size >= season_weeks { return (events, :over(:finished)) }
+  (events, :advising(next_letter(edit @post, @archive, @town)))
+}
+
+fn reports(edit post: Post, archive: Archive, town: Town) -> List<Event> {
+  claim every event in result { is_founded(event, archive) }
+
+  latest = archive.columns.size - 1
+  answered = archive.columns[latest]
+  var events: List<Event> = [follow(answered.letter, true, latest, archive, town)]
+  for _ in 0..readers_per_week {
+    letter = post.reader(situation => closest(archive, situation) is not none)
+    if closest(archive, letter.situation) is some(at) {
+      events.push(follow(letter, false, at, archive, town))
+    }
+  }
+
+  events
+}
+
+fn follow(letter: Letter, did_ask: Bool, followed: Size, archive: Archive, town: Town) -> Event {
+  outcome = town.outcome(letter.situation, archive.columns[followed].advice)
+  :reported(Report { letter, did_ask, followed, outcome })
+}
+
+// Whether someone in this situation who looks through the old columns finds the right advice.
+pub fn is_well_served(situation: Situation, archive: Archive, town: Town) -> Bool {
+  closest(archive, situation) is some(at)
+    and archive.columns[at].advice == town.best_advice(situation)
+}
+
+// Every other letter is a hard case: one that the columns so far get wrong, or don't reach.
+fn next_letter(edit post: Post, archive: Archive, town: Town) -> Letter {
+  wants_hard_case = archive.columns.size % 2 == 1
+  post.request(situation => {
+    not archive.columns.any(column => column.letter.situation == situation)
+      and not (wants_hard_case and is_well_served(situation, archive, town))
+  })
+}
