@@ -1,4 +1,5 @@
 // A letter to the column, and how its situation is put into words.
+import ./page { capitalized }
 import ./scenes { Scene }
 import ./situation { Detail, Fact, Situation }
 
@@ -72,12 +73,7 @@ pub fn Letter.fill(self, template: Str) -> Text {
     .replace("<his>", gender.his)
 }
 
-pub fn capitalized(text: Str) -> Text {
-  first = text.first_bytes(1)
-  first.upper_ascii() + text[first.size..]
-}
-
-pub fn Letter.choose(self, sentences: [Text]) -> Text {
+fn Letter.choose(self, sentences: [Text]) -> Text {
   require not sentences.is_empty()
 
   @fill(sentences[@wording % sentences.size])

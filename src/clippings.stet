@@ -1,0 +1,91 @@
+// How letters, columns and the arguments about them look in print.
+import ./archive { Archive, Column, Reply }
+import ./game { Complaint }
+import ./letter { Letter }
+import ./maxims { maxim }
+import ./page { capitalized, indented, paragraph, spaced }
+import ./situation { Detail, Situation }
+
+pub fn number(at: Size) -> Text { "No. {at + 1}" }
+
+// A situation in shorthand.
+pub fn tags(situation: Situation) -> Text {
+  "[{situation.facts().map(fact => fact.tag).join(", ")}]"
+}
+
+pub fn request(letter: Letter) -> Text {
+  indented("    ", "Dear Neighbor,\n{letter.body()}") + "        -- {letter.writer}\n"
+}
+
+// The sentence that gives a column's advice and its reason. Accusers quote it word for word.
+pub fn ruling(column: Column) -> Text {
+  "{capitalized(column.advice.words)}, because {column.rule().fact.clause}."
+}
+
+pub fn clipping(archive: Archive, at: Size) -> Text {
+  column = archive.columns[at]
+  letter = column.letter
+  mark = if archive.is_withdrawn(at) { " (withdrawn)" } else { "" }
+  lines = [
+    "{number(at)}{mark}. To {letter.writer}, about {letter.scene.subject}.",
+    tags(letter.situation),
+    "{ruling(column)} {maxim(column.rule().fact, column.advice)}",
+  ]
+
+  indented("  | ", lines.join("\n"))
+}
+
+const manners: List<Text> = [
+  "writes, in green ink",
+  "stops you outside the bank",
+  "telephones during your supper",
+  "has been keeping a scrapbook",
+  "leaves a note under your windshield wiper",
+  "rises at the end of choir practice",
+  "is waiting on your porch",
+]
+
+const demands: List<Text> = [
+  "I should like to know the difference.",
+  "Which is it to be? Some of us are trying to live by this.",
+  "I have read both to my parrot, and neither of us can see the difference.",
+  "Is there one law for one street and another for the next?",
+  "Kindly explain the difference, as I have money on it.",
+]
+
+pub fn accusation(archive: Archive, complaint: Complaint) -> Text {
+  earlier = archive.columns[complaint.cited]
+  latest = archive.columns[archive.columns.size - 1]
+  turn = archive.replies.size
+  words = "You told {earlier.letter.writer}, in {number(complaint.cited)}, \"{ruling(earlier)}\" "
+    + "That reason is every bit as true for {latest.letter.writer}, and yet now you say "
+    + "\"{latest.advice.words}.\" {demands[turn % demands.size]}"
+
+  spaced([
+    paragraph("{complaint.writer} {manners[turn % manners.size]}:") + indented("    ", words),
+    "You are shown the clipping.\n" + clipping(archive, complaint.cited),
+  ])
+}
+
+pub fn reception(archive: Archive, complaint: Complaint, reply: Reply) -> Text {
+  earlier = archive.columns[reply.cited]
+  match reply.defense {
+    :distinction(fact) => {
+      then = earlier.letter.situation.fact(fact.detail)
+      "{complaint.writer} compares the two: \"{then.tag}\" then, \"{fact.tag}\" now. "
+        + "\"Well, that is a difference.\" It goes into the code: where {reply.rule.fact.clause}, "
+        + "{reply.rule.advice.words}, except where {fact.clause}."
+    }
+    :withdrawal => {
+      "You withdraw {number(reply.cited)}, and any other column that said \"{ruling(earlier)}\" "
+        + "{complaint.writer} is gracious about it, at length. {earlier.letter.writer} is not."
+    }
+    :silence => "You say nothing. {complaint.writer} repeats your silence all over town."
+  }
+}
+
+pub fn rejection(archive: Archive, complaint: Complaint, detail: Detail) -> Text {
+  earlier = archive.columns[complaint.cited].letter
+  "{complaint.writer} taps the clipping. \"That is no difference at all. It says "
+    + "'{earlier.situation.fact(detail).tag}' for {earlier.writer} too.\""
+}

@@ -1,0 +1,42 @@
+import ./samples { archive_of, column }
+
+const complaint = Complaint { writer: "Mr. Fenn", cited: 0 }
+
+fn challenged() -> Archive {
+  promised = Situation { trouble: :borrowing, was_promised: true }
+  var later = column(Situation { ..promised, has_hard_times: true }, :let_go, :hardship)
+  later.letter.writer = "Miss Crane"
+  archive_of([column(promised, :foot_down, :promise), later])
+}
+
+test "an accusation quotes the earlier column, and encloses it" {
+  expect accusation(challenged(), complaint) == """
+    Mr. Fenn writes, in green ink:
+        You told Mrs. Abbott, in No. 1, "Put your foot down, because a promise was
+        made." That reason is every bit as true for Miss Crane, and yet now you
+        say "let it go." I should like to know the difference.
+
+    You are shown the clipping.
+      | No. 1. To Mrs. Abbott, about the ladder.
+      | [borrowing, first time, a promise, good times, nothing owed, private]
+      | Put your foot down, because a promise was made. A promise is not a weather
+      | forecast.
+
+    """
+}
+
+test "the accuser says what was or wasn't different" {
+  var archive = challenged()
+  expect rejection(archive, complaint, :habit).contains("'first time' for Mrs. Abbott too")
+  expect archive.distinguish(0, :hardship)
+  said = reception(archive, complaint, archive.replies[0])
+  expect said.contains("\"good times\" then, \"hard times\" now")
+  expect said.ends_with("put your foot down, except where they are having a hard time.")
+}
+
+test "a withdrawn column is marked" {
+  var archive = challenged()
+  archive.withdraw(0)
+  expect reception(archive, complaint, archive.replies[0]).starts_with("You withdraw No. 1,")
+  expect clipping(archive, 0).starts_with("  | No. 1 (withdrawn). To Mrs. Abbott")
+}
