@@ -1,0 +1,41 @@
+import ./samples { archive_of, column }
+import ./scenes { all_scenes }
+import ./situation { Situation }
+
+const promised = Situation { trouble: :borrowing, was_promised: true }
+
+fn printed() -> Archive { archive_of([column(promised, :foot_down, :promise)]) }
+
+fn reader(situation: Situation) -> Letter {
+  Letter { ..column(situation, :let_go, :habit).letter, writer: "Mr. Fenn" }
+}
+
+test "a reader names the column, and says what was done and what was overlooked" {
+  letter = reader(Situation { trouble: :turns, was_promised: true })
+  report = Report { letter, did_ask: false, followed: 0, outcome: :terribly(:first_time) }
+  expect result_letter(printed(), report, 0).words().list().join(" ")
+    == [
+      "Mr. Fenn followed No. 1 without asking. It was a disaster.",
+      "[taking turns, first time, a promise, good times, nothing owed, private]",
+      "Lee and I ride to the cannery together, and this month I have done all the driving.",
+      "You told Mrs. Abbott \"put your foot down, because a promise was made.\"",
+      "What goes for the ladder goes for the driving, so I drove past Lee at the curb, waving.",
+      "People ask how I could do that over a first offense, and I have no answer.",
+      "Cancel my subscription, and my sister's.",
+    ].join(" ")
+}
+
+test "a reader doesn't claim a reason that isn't true of them" {
+  letter = reader(Situation { trouble: :borrowing })
+  report = Report { letter, did_ask: false, followed: 0, outcome: :well }
+  expect not result_letter(printed(), report, 0).contains("promise was made")
+}
+
+test "no blank is left unfilled" (advice: Advice, did_ask: Bool, turn: u8, pick: u8, fact: Fact?) {
+  scene = all_scenes[Int(pick) % all_scenes.size]
+  letter = Letter { ..reader(Situation { trouble: scene.trouble }), scene }
+  outcome: Outcome = if fact is some(it) and it.detail != :trouble { :terribly(it) } else { :well }
+  archive = archive_of([column(promised, advice, :promise)])
+  expect not result_letter(archive, Report { letter, did_ask, followed: 0, outcome }, turn)
+    .contains("<")
+}
