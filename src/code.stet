@@ -1,0 +1,61 @@
+// The code of local manners: an article for each rule that the column has stated, with all that has
+// been said about it since.
+import ./archive { Archive, Reply, Rule }
+import ./clippings { number }
+import ./maxims { maxim }
+import ./page { hanging, heading, indented, spaced }
+
+pub fn code_of_manners(archive: Archive) -> Text {
+  var rules = List<Rule>()
+  for column in archive.columns { rules.push_unique(column.rule()) }
+
+  var blocks: List<Text> = [heading("THE TUTTLE FALLS CODE OF MANNERS")]
+  for at, rule in rules { blocks.push(article(archive, at + 1, rule)) }
+  if rules.is_empty() {
+    blocks.push("The page is blank. People are behaving however they like.\n")
+  }
+
+  spaced(blocks)
+}
+
+fn article(archive: Archive, article_number: Int, rule: Rule) -> Text {
+  var sources = List<Size>()
+  for at, column in archive.columns {
+    if column.rule() == rule { sources.push(at) }
+  }
+
+  standing = sources.filter(at => not archive.is_withdrawn(at))
+  mark = if standing.is_empty() { " (repealed)" } else { "" }
+  title = "Article {article_number}{mark}. Where {rule.fact.clause}, {rule.advice.words}."
+  authorities = sources.map(at => citation(archive, at)).join(", ")
+
+  var text = hanging("", "    ", title)
+    + indented("    ", "\"{maxim(rule.fact, rule.advice)}\"\nSo told to {authorities}.")
+  for reply in archive.replies {
+    if reply.rule == rule {
+      text += hanging("    - ", "      ", note(archive, reply, standing))
+    }
+  }
+
+  text
+}
+
+fn citation(archive: Archive, at: Size) -> Text {
+  mark = if archive.is_withdrawn(at) { ", withdrawn" } else { "" }
+  "{archive.columns[at].letter.writer} ({number(at)}{mark})"
+}
+
+// `standing` has the columns that state the reply's rule and haven't been withdrawn.
+fn note(archive: Archive, reply: Reply, standing: [Size]) -> Text {
+  advice = archive.columns[reply.challenged].advice
+  departure = "{citation(archive, reply.challenged)} was told \"{advice.words}.\""
+  match reply.defense {
+    :distinction(fact) => {
+      contrary = standing.filter(at => archive.columns[at].letter.situation.has(fact))
+      but_see = contrary.map(at => " But see {number(at)}.").join("")
+      "Except where {fact.clause}: {departure}{but_see}"
+    }
+    :withdrawal => "Taken back when {departure}"
+    :silence => "Yet {departure} This has never been explained."
+  }
+}

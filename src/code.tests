@@ -1,0 +1,60 @@
+import ./samples { archive_of, column }
+import ./situation { Situation }
+
+const promised = Situation { trouble: :borrowing, was_promised: true }
+const hard_up = Situation { trouble: :turns, was_promised: true, has_hard_times: true }
+
+fn challenged() -> Archive {
+  var later = column(hard_up, :let_go, :hardship)
+  later.letter.writer = "Mr. Fenn"
+  archive_of([column(promised, :foot_down, :promise), later])
+}
+
+fn flat_code(archive: Archive) -> Text { code_of_manners(archive).words().list().join(" ") }
+
+test "the code begins blank" {
+  expect flat_code(Archive.new()).contains("The page is blank.")
+}
+
+test "a distinction becomes an exception" {
+  var archive = challenged()
+  expect archive.distinguish(0, :trouble)
+  expect code_of_manners(archive) == """
+    == THE TUTTLE FALLS CODE OF MANNERS ==========================================
+
+    Article 1. Where a promise was made, put your foot down.
+        "A promise is not a weather forecast."
+        So told to Mrs. Abbott (No. 1).
+        - Except where it is a matter of taking turns: Mr. Fenn (No. 2) was told
+          "let it go."
+
+    Article 2. Where they are having a hard time, let it go.
+        "Do not present a bill at a shipwreck."
+        So told to Mr. Fenn (No. 2).
+
+    """
+}
+
+test "a column that restates a rule joins its article, and is noted if it defies an exception" {
+  var archive = challenged()
+  expect archive.distinguish(0, :hardship)
+  archive.publish(column(hard_up, :foot_down, :promise))
+  code = flat_code(archive)
+  expect code.contains("So told to Mrs. Abbott (No. 1), Mrs. Abbott (No. 3).")
+  expect code.contains("\"let it go.\" But see No. 3.") and not code.contains("Article 3")
+}
+
+test "a withdrawn rule stays in the code, repealed until it's stated again" {
+  var archive = challenged()
+  archive.withdraw(0)
+  expect flat_code(archive).contains("Article 1 (repealed). Where a promise was made")
+  expect flat_code(archive).contains("(No. 1, withdrawn). - Taken back when Mr. Fenn (No. 2)")
+  archive.publish(column(promised, :foot_down, :promise))
+  expect not flat_code(archive).contains("repealed")
+}
+
+test "silence is recorded too" {
+  var archive = challenged()
+  archive.keep_silent(0)
+  expect flat_code(archive).contains("\"let it go.\" This has never been explained.")
+}
