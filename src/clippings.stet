@@ -35,6 +35,21 @@ pub fn clipping(archive: Archive, at: Size) -> Text {
   indented("  | ", lines.join("\n"))
 }
 
+pub fn all_clippings(archive: Archive) -> Text {
+  if archive.columns.is_empty() { return "You haven't printed anything yet.\n" }
+  spaced(List.filled_by(archive.columns.size, at => clipping(archive, at)))
+}
+
+// The column with this printed number, below the letter that it answered.
+pub fn back_number(archive: Archive, printed_number: Int) -> Text {
+  if not (1 <= printed_number <= archive.columns.size) {
+    return "You haven't printed a No. {printed_number}.\n"
+  }
+
+  at = printed_number - 1
+  spaced([request(archive.columns[at].letter), clipping(archive, at)])
+}
+
 const manners: List<Text> = [
   "writes, in green ink",
   "stops you outside the bank",

@@ -10,3 +10,13 @@ test "the command line" with scenarios {
     expect run_command("--ladder").exit_code == 2
   })
 }
+
+test "a town plays the same each time, and the end of the input resigns" with scenarios {
+  with_tool(() => {
+    played = run_command("--town 7", input: "c3\r\nb2")
+    expect played.exit_code == 0 and played.stderr.is_empty()
+    expect played.stdout.contains("No. 2") and played.stdout.ends_with("use --town 7.\n")
+    expect run_command("--town 7", input: "c3\nb2\nquit\na1\n") == played
+    expect run_command("--town 8", input: "c3\nb2\n").stdout != played.stdout
+  })
+}

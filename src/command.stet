@@ -1,0 +1,66 @@
+// What a typed line means. Whether it suits the moment is for the desk to say.
+import ./archive { Advice }
+import ./situation { Detail }
+
+pub type Command =
+  | advice(Advice)
+  | detail(Detail)
+  | advice_and_detail(Advice, Detail)
+  | withdraw
+  | keep_silent
+  | code
+  | columns
+  | read(Int)
+  | look
+  | help
+  | quit
+
+pub table advice_key(advice: Advice) -> Str {
+  :let_go     => "a"
+  :quiet_word => "b"
+  :foot_down  => "c"
+}
+
+pub fn detail_key(detail: Detail) -> Text { "{Int(detail) + 1}" }
+
+// Case and spaces don't matter, so "B 3" and "b3" are the same.
+pub fn parse(line: Str) -> Command? {
+  typed = line.lower_ascii().words().list().join("")
+  match typed {
+    "w" | "withdraw" => :withdraw
+    "s" | "silence" => :keep_silent
+    "code" => :code
+    "columns" => :columns
+    "" | "look" => :look
+    "help" | "?" => :help
+    "quit" => :quit
+    else => if typed.strip_prefix("read") is some(digits) {
+      :read(try digits.to_int())
+    } else {
+      parse_choice(typed)
+    }
+  }
+}
+
+fn parse_choice(typed: Str) -> Command? {
+  if parse_detail(typed) is some(detail) { return :detail(detail) }
+  advice = try Advice.all.first_where(it => typed.starts_with(advice_key(it)))
+  rest = typed.trim_prefix(advice_key(advice))
+  if rest.is_empty() { :advice(advice) } else { :advice_and_detail(advice, try parse_detail(rest)) }
+}
+
+fn parse_detail(typed: Str) -> Detail? { Detail.all.first_where(it => detail_key(it) == typed) }
+
+test "choices and commands" {
+  expect parse("a") == :advice(:let_go)
+  expect parse(" 6 ") == :detail(:gossip)
+  expect parse(each("C 3", "c3")) == :advice_and_detail(:foot_down, :promise)
+  expect parse("Read 12") == :read(12)
+  expect parse("code") == :code
+  expect parse("") == :look
+}
+
+test "anything else means nothing" {
+  expect parse(each("d", "0", "7", "a7", "ab", "3a", "read", "read x", "cod", "é")) is none
+  expect parse("read 99999999999999999999") is none
+}

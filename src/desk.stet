@@ -1,0 +1,163 @@
+// The columnist's desk: takes a typed line, and returns what to print.
+import ./archive { Advice }
+import ./clippings
+import ./code { code_of_manners }
+import ./command { Command, advice_key, detail_key }
+import ./game { Answer, Event, Game, season_weeks }
+import ./page { capitalized, heading, paragraph, spaced }
+import ./results { result_letter }
+import ./situation { Detail, Situation }
+
+const welcome = "YOU TOLD MRS. ABBOTT\n\nYou are the new \"Dear Neighbor\" of the Tuttle Falls "
+  + "Bugle. Mr. Grimsby, the editor, shows you to a desk.\n\n\"One letter a week. Give your "
+  + "advice, and say which detail decided it. Go carefully: people here clip these things out and "
+  + "live by them, and they notice if you change your tune. This town has its own ideas about "
+  + "which details matter. The mail will teach you.\"\n\nType help at any time."
+
+const help = """
+  a, b, c    Choose your advice. You can change it until you give a reason.
+  1 to 6     Name a detail, as your reason or as the difference between cases.
+  b3         Give advice and its reason at once.
+  w, s       Meet a complaint by withdrawing the old column, or with silence.
+  code       Print the code of manners so far.
+  columns    Print all your columns. To see a letter too, type read 2.
+  look       Show again what's waiting for you.
+  quit       Resign.
+
+  Readers follow the column most like their own trouble, and go above all by
+  its stated reason. They respect your exceptions and withdrawals. When advice
+  goes badly, the letter says which detail the town thinks you overlooked.
+
+  """
+
+pub type Desk {
+  game: Game,
+  draft: Advice? = none,  // Advice that's waiting for its reason.
+  reports_shown: Size = 0,
+  has_resigned: Bool = false,
+}
+
+pub fn Desk.new(town: u64) -> Desk { Desk { game: Game.new(town) } }
+
+pub fn Desk.is_open(self) -> Bool { not @has_resigned and @game.stage is not :over(_) }
+
+pub fn Desk.greeting(self) -> Text { spaced([paragraph(welcome), @waiting()]) }
+
+pub fn Desk.respond(edit self, line: Str) -> Text {
+  require @is_open()
+
+  archive = @game.paper.archive
+  shown = match command.parse(line) else return @puzzled() {
+    :advice(advice) => return @choose(advice, none)
+    :advice_and_detail(advice, reason) => return @choose(advice, reason)
+    :detail(detail) => return if @draft is some(advice) {
+      @choose(advice, detail)
+    } else {
+      @answer(:distinguish(detail))
+    }
+    :withdraw => return @answer(:withdraw)
+    :keep_silent => return @answer(:keep_silent)
+    :look => return @waiting()
+    :quit => return @resign()
+    :help => help
+    :code => code_of_manners(archive)
+    :columns => clippings.all_clippings(archive)
+    :read(number) => clippings.back_number(archive, number)
+  }
+
+  spaced([shown, @question()])
+}
+
+pub fn Desk.resign(edit self) -> Text {
+  @has_resigned = true
+  code_of_manners(@game.paper.archive)
+}
+
+fn Desk.puzzled(self) -> Text {
+  spaced(["The typesetter can't use that here. (Type help for the commands.)\n", @question()])
+}
+
+fn Desk.choose(edit self, advice: Advice, reason: Detail?) -> Text {
+  if @game.stage is not :advising(_) { return @puzzled() }
+  detail = reason else {
+    @draft = advice
+    return @question()
+  }
+
+  @draft = none
+  events = @game.advise(advice, detail)
+  @narrate(events)
+}
+
+fn Desk.answer(edit self, answer: Answer) -> Text {
+  if @game.stage is not :defending(_) { return @puzzled() }
+  events = @game.answer(answer)
+  @narrate(events)
+}
+
+fn Desk.narrate(edit self, events: [Event]) -> Text {
+  archive = @game.paper.archive
+  var blocks = List<Text>()
+  for event in events {
+    if event is :reported(report) and report.did_ask { blocks.push("-- The mail --\n") }
+    story = match event {
+      :printed(at) => "The Bugle goes to press.\n" + clippings.clipping(archive, at)
+      :replied(complaint, reply) => paragraph(clippings.reception(archive, complaint, reply))
+      :rejected(complaint, detail) => paragraph(clippings.rejection(archive, complaint, detail))
+      :reported(report) => result_letter(archive, report, @reports_shown)
+    }
+
+    blocks.push(story + gain_line(event.gain()))
+    if event is :reported(_) { @reports_shown += 1 }
+  }
+
+  is_same_complaint = events is [:rejected(_, _)] and @is_open()
+  blocks.push(if is_same_complaint { @question() } else { @waiting() })
+  spaced(blocks)
+}
+
+fn gain_line(gain: Int) -> Text {
+  if gain == 0 {
+    ""
+  } else {
+    "    ({if gain > 0 { "+" } else { "" }}{gain} subscribers)\n"
+  }
+}
+
+// Whatever is waiting for the player, with the question that it raises.
+fn Desk.waiting(self) -> Text {
+  paper = @game.paper
+  match @game.stage {
+    :advising(letter) => {
+      week = paper.archive.columns.size + 1
+      title = heading("WEEK {week} OF {season_weeks}: {paper.subscribers} SUBSCRIBERS")
+      spaced([title, clippings.request(letter), @question()])
+    }
+    :defending(complaint) => spaced([clippings.accusation(paper.archive, complaint), @question()])
+    :over(_) => code_of_manners(paper.archive)
+  }
+}
+
+fn Desk.question(self) -> Text {
+  match @game.stage {
+    :advising(letter) => if @draft is some(advice) {
+      "Which detail decided it? \"{capitalized(advice.words)}, because...\"\n"
+        + detail_menu(letter.situation)
+    } else {
+      "What do you advise {letter.writer}?\n"
+        + Advice.all.map(it => "  {advice_key(it)}  {capitalized(it.words)}\n").join("")
+    }
+    :defending(complaint) => {
+      columns = @game.paper.archive.columns
+      letter = columns[columns.size - 1].letter
+      "What is the difference? \"In {letter.writer}'s case...\"\n"
+        + detail_menu(letter.situation)
+        + "  w  (withdraw {clippings.number(complaint.cited)})\n  s  (keep a dignified silence)\n"
+    }
+    :over(_) => panic("nothing is asked once the season is over")
+  }
+}
+
+fn detail_menu(situation: Situation) -> Text {
+  Detail.all.map(detail => "  {detail_key(detail)}  {situation.fact(detail).clause}\n").join("")
+}

@@ -1,0 +1,63 @@
+const puzzlement = "The typesetter can't use that here."
+
+// In this town, the first two letters have the kind of trouble in common, and differ on habit.
+fn accused() -> Desk {
+  var desk = Desk.new(7)
+  _ = desk.respond("c1")
+  expect desk.respond("a1").contains("You told Mrs. Abbott, in No. 1,")
+  desk
+}
+
+test "advice can be changed until it has a reason" {
+  var desk = Desk.new(7), direct = Desk.new(7)
+  expect desk.greeting().contains("What do you advise Mrs. Abbott?")
+  expect desk.respond("a").starts_with("Which detail decided it? \"Let it go, because...\"")
+  _ = desk.respond("c")
+  printed = desk.respond("3")
+  expect printed.contains("| Put your foot down, because a promise was made.")
+  expect printed.contains("WEEK 2 OF 12") and printed == direct.respond("c3")
+}
+
+test "a line that doesn't suit the moment changes nothing" {
+  var desk = Desk.new(7)
+  expect desk.respond(each("3", "w", "s", "ladder")).starts_with(puzzlement)
+  expect desk.respond("look") == Desk.new(7).waiting()
+
+  desk = accused()
+  expect desk.respond(each("a", "b2", "9")).starts_with(puzzlement)
+  expect desk.respond("look") == accused().waiting()
+}
+
+test "a false distinction is refused, and a true one goes into the code" {
+  var desk = accused()
+  refusal = desk.respond("1")
+  expect refusal.contains("no difference at all") and refusal.contains("What is the difference?")
+  expect desk.respond("2").contains("WEEK 3 OF 12")
+  expect desk.respond("code").contains("- Except where it has happened before")
+}
+
+test "a complaint can be met by withdrawing or by silence" {
+  var desk = accused()
+  (typed, noted) = each(("w", "(repealed)"), ("s", "- Yet "))
+  expect desk.respond(typed).contains("WEEK 3 OF 12") and desk.respond("code").contains(noted)
+}
+
+test "old columns can be read, and unprinted ones can't" {
+  var desk = accused()
+  expect desk.respond("read 1").contains("borrowed my ladder")
+  expect desk.respond("columns").count("| No. ") == 2
+  number = each(-1, 0, 3, Int.min_value(), Int.max_value())
+  expect desk.respond("read {number}").starts_with("You haven't printed a No. {number}.")
+}
+
+test "resigning closes the desk and prints the code" {
+  var desk = accused()
+  expect desk.respond("quit").contains("Article 1.") and not desk.is_open()
+}
+
+test "no line upsets the desk" (town: u64, lines: List<Text>) {
+  var desk = Desk.new(town)
+  for line in lines {
+    if desk.is_open() { expect desk.respond(line).ends_with("\n") }
+  }
+}
