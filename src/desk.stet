@@ -3,16 +3,27 @@ import ./archive { Advice }
 import ./clippings
 import ./code { code_of_manners }
 import ./command { Command, advice_key, detail_key }
-import ./game { Answer, Event, Game, season_weeks }
+import ./farewell { farewell }
+import ./game { Answer, Event, Game, fewest_subscribers, season_weeks }
 import ./page { capitalized, heading, paragraph, spaced }
 import ./results { result_letter }
 import ./situation { Detail, Situation }
 
-const welcome = "YOU TOLD MRS. ABBOTT\n\nYou are the new \"Dear Neighbor\" of the Tuttle Falls "
-  + "Bugle. Mr. Grimsby, the editor, shows you to a desk.\n\n\"One letter a week. Give your "
-  + "advice, and say which detail decided it. Go carefully: people here clip these things out and "
-  + "live by them, and they notice if you change your tune. This town has its own ideas about "
-  + "which details matter. The mail will teach you.\"\n\nType help at any time."
+const welcome = """
+  YOU TOLD MRS. ABBOTT
+
+  You are the new "Dear Neighbor" of the Tuttle Falls Bugle. Mr. Grimsby, the
+  editor, shows you to a desk.
+
+  "One letter a week, for {season_weeks} weeks. Give your advice, and say which detail
+  decided it. Go carefully: people here clip these things out and live by them,
+  and they notice if you change your tune. This town has its own ideas about
+  which details matter, and the mail will teach you. If we fall below {fewest_subscribers}
+  subscribers, you're out."
+
+  Type help at any time.
+
+  """
 
 const help = """
   a, b, c    Choose your advice. You can change it until you give a reason.
@@ -41,7 +52,7 @@ pub fn Desk.new(town: u64) -> Desk { Desk { game: Game.new(town) } }
 
 pub fn Desk.is_open(self) -> Bool { not @has_resigned and @game.stage is not :over(_) }
 
-pub fn Desk.greeting(self) -> Text { spaced([paragraph(welcome), @waiting()]) }
+pub fn Desk.greeting(self) -> Text { spaced([welcome, @waiting()]) }
 
 pub fn Desk.respond(edit self, line: Str) -> Text {
   require @is_open()
@@ -70,7 +81,7 @@ pub fn Desk.respond(edit self, line: Str) -> Text {
 
 pub fn Desk.resign(edit self) -> Text {
   @has_resigned = true
-  code_of_manners(@game.paper.archive)
+  farewell(@game.paper, none)
 }
 
 fn Desk.puzzled(self) -> Text {
@@ -134,7 +145,7 @@ fn Desk.waiting(self) -> Text {
       spaced([title, clippings.request(letter), @question()])
     }
     :defending(complaint) => spaced([clippings.accusation(paper.archive, complaint), @question()])
-    :over(_) => code_of_manners(paper.archive)
+    :over(ending) => farewell(paper, ending)
   }
 }
 

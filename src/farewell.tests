@@ -1,0 +1,23 @@
+import ./game { Game }
+
+fn flat(text: Str) -> Text { text.words().list().join(" ") }
+
+test "someone who resigns gets the code and a count, and isn't told the town's secret" {
+  page = flat(farewell(Game.new(7).paper, none))
+  expect page.contains("CODE OF MANNERS") and page.contains("with 300 subscribers")
+  expect page.ends_with("give the right advice for 0.")
+}
+
+test "a season that ends reveals what the town cares about" (seed: u64, ending: Ending) {
+  paper = Game.new(seed).paper
+  page = flat(farewell(paper, ending))
+  expect page.contains("What matters here is {question(paper.town.chief)}.")
+  expect page.contains("tide tables") == (ending == :dropped)
+}
+
+test "the send-off depends on the subscribers" {
+  expect send_off(:finished, 520).contains("calfskin")
+  expect send_off(:finished, 515).contains("tea towel")
+  expect send_off(:finished, 300).contains("feed store")
+  expect send_off(:finished, 295).contains("soft paper")
+}
