@@ -1,6 +1,6 @@
 const puzzlement = "The typesetter can't use that here."
 
-// In this town, the first two letters have the kind of trouble in common, and differ on habit.
+// In this town, the first two letters have the kind of trouble in common, and differ on promise.
 fn accused() -> Desk {
   var desk = Desk.new(7)
   _ = desk.respond("c1")
@@ -32,8 +32,8 @@ test "a false distinction is refused, and a true one goes into the code" {
   var desk = accused()
   refusal = desk.respond("1")
   expect refusal.contains("no difference at all") and refusal.contains("What is the difference?")
-  expect desk.respond("2").contains("WEEK 3 OF 12")
-  expect desk.respond("code").contains("- Except where it has happened before")
+  expect desk.respond("3").contains("WEEK 3 OF 12")
+  expect desk.respond("code").contains("- Except where nothing was promised")
 }
 
 test "a complaint can be met by withdrawing or by silence" {

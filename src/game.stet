@@ -5,6 +5,7 @@ import ./archive { Advice, Archive, Column, Reply }
 import ./letter { Letter }
 import ./post { Post }
 import ./readers { closest }
+import ./scenes { Scene }
 import ./situation { Detail, Situation }
 import ./town { Outcome, Town }
 
@@ -157,13 +158,21 @@ fn reports(edit post: Post, archive: Archive, town: Town) -> List<Event> {
   answered = archive.columns[latest]
   var events: List<Event> = [follow(answered.letter, true, latest, archive, town)]
   for _ in 0..readers_per_week {
-    letter = post.reader(situation => closest(archive, situation) is not none)
+    letter = post.reader((scene, situation) => is_likely_reader(scene, situation, archive))
     if closest(archive, letter.situation) is some(at) {
       events.push(follow(letter, false, at, archive, town))
     }
   }
 
   events
+}
+
+// A reader needs a column to follow. If their story has been in the paper, it would look perverse
+// to follow any other, so their details have to make that one the closest.
+fn is_likely_reader(scene: Scene, situation: Situation, archive: Archive) -> Bool {
+  at = closest(archive, situation) else return false
+  same_story = archive.columns.find_where(column => column.letter.scene == scene) else return true
+  at == same_story or archive.is_withdrawn(same_story)
 }
 
 fn follow(letter: Letter, did_ask: Bool, followed: Size, archive: Archive, town: Town) -> Event {

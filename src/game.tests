@@ -85,3 +85,14 @@ test "a false distinction leaves the same complaint open, until the editor has h
 
   expect game.stage == :over(:dropped) and game.paper.archive.replies.is_empty()
 }
+
+test "a reader whose story has been in the paper follows that column" (seed: u64) {
+  var game = Game.new(seed)
+  while game.stage is :advising(_) {
+    for event in game.advise(:quiet_word, :habit) {
+      :reported(report) = event else continue
+      same = game.paper.archive.columns.find_where(it => it.letter.scene == report.letter.scene)
+      expect same is none or same == report.followed
+    }
+  }
+}

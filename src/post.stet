@@ -12,11 +12,11 @@ const townspeople: List<Text> = [
   "Miss Haverty", "Mr. Ostrander", "Mrs. Lum", "Major Peavey", "Mrs. Finch", "Mr. Baptiste",
 ]
 
-const men: List<Text> = [
+const mens_names: List<Text> = [
   "Walt", "Earl", "Vernon", "Chester", "Homer", "Lyle", "Otis", "Floyd", "Gus", "Norman", "Clyde",
 ]
 
-const women: List<Text> = [
+const womens_names: List<Text> = [
   "Doris", "Edna", "Mavis", "Lorna", "Hazel", "Velma", "Irene", "Opal", "Bernice", "Maxine", "Fay",
 ]
 
@@ -41,6 +41,8 @@ pub type Post {
   readers: Deck<Text>,
   askers_scenes: Deck<Scene>,
   readers_scenes: Deck<Scene>,
+  men: Deck<Text>,
+  women: Deck<Text>,
   // Wordings are used in rotation from here, so that letters in a row don't sound alike.
   first_wording: Size,
 }
@@ -51,8 +53,10 @@ pub fn Post.new(take rng: random.Rng) -> Post {
   readers = shuffled(copy people[12..], edit rng)
   askers_scenes = shuffled(all_scenes.filter(scene => scene != ladder), edit rng)
   readers_scenes = shuffled(all_scenes, edit rng)
+  men = shuffled(mens_names, edit rng)
+  women = shuffled(womens_names, edit rng)
   first_wording = rng.below(420)
-  Post { rng, askers, readers, askers_scenes, readers_scenes, first_wording }
+  Post { rng, askers, readers, askers_scenes, readers_scenes, men, women, first_wording }
 }
 
 pub fn Post.first_letter(edit self) -> Letter { @letter("Mrs. Abbott", ladder, 0, _ => true) }
@@ -64,9 +68,9 @@ pub fn Post.request(edit self, wanted: fn(Situation) -> Bool) -> Letter {
 }
 
 // Returns the trouble of a reader who doesn't ask, chosen as for `request`.
-pub fn Post.reader(edit self, wanted: fn(Situation) -> Bool) -> Letter {
+pub fn Post.reader(edit self, wanted: fn(Scene, Situation) -> Bool) -> Letter {
   scene = @readers_scenes.deal()
-  @letter(@readers.deal(), scene, @readers_scenes.dealt, wanted)
+  @letter(@readers.deal(), scene, @readers_scenes.dealt, situation => wanted(scene, situation))
 }
 
 // Returns the name of someone who reads the column closely.
@@ -83,7 +87,6 @@ fn Post.letter(
   situation = @rng.choice(possible.filter(wanted))
     else @rng.choice(possible)
     else panic("every trouble has situations")
-  names = if scene.offender == :man { men } else { women }
-  offender = names[@rng.below(names.size)]
+  offender = if scene.offender == :man { @men.deal() } else { @women.deal() }
   Letter { writer, offender, scene, situation, wording: @first_wording + turn }
 }

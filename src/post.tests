@@ -12,6 +12,11 @@ test "Mrs. Abbott writes first, and a season's writers and scenes are all differ
 test "a wanted situation is chosen whenever there is one" (seed: u64) {
   var post = Post.new(random.new(seed))
   expect post.request(it => it.is_habit).situation.is_habit
-  expect not post.reader(it => not it.is_public).situation.is_public
+  expect not post.reader((_, it) => not it.is_public).situation.is_public
   expect not post.request(_ => false).body().is_empty()
+}
+
+test "letters in a row complain of different people" (seed: u64) {
+  var post = Post.new(random.new(seed))
+  expect Set.of(List.filled_by(11, _ => post.request(_ => true).offender)).size == 11
 }
