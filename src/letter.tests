@@ -29,3 +29,23 @@ test "no two situations get the same letter, and no blank is left unfilled" {
     }
   }
 }
+
+test "the opposite facts get the opposite sentences" {
+  situation = Situation {
+    trouble: :borrowing,
+    is_habit: true,
+    is_favor_owed: true,
+    is_public: true,
+  }
+
+  letter = Letter { writer: "Mrs. Abbott", offender: "Walt", scene: ladder, situation }
+  expect letter.body().ends_with(
+    [
+      "He did the same with the wheelbarrow, and before that the saw.",
+      "We never settled when it was to come back.",
+      "He is doing very nicely, and has a new Buick.",
+      "I do owe him a favor, as he once pulled my car out of the millpond.",
+      "The whole town knows. It has been discussed at the barber's.",
+    ].join(" ")
+  )
+}
