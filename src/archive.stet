@@ -86,6 +86,17 @@ pub fn Archive.stands(self, at: Int, situation: Situation) -> Bool {
 
 // Whether the latest column departs from the one at `at`, and no reply has dealt with that.
 pub fn Archive.is_departure(self, at: Int) -> Bool {
+  // A fair accusation can only be escaped by a reply about that very rule.
+  claim if 0 <= at < @columns.size - 1 and @replies.all(it => it.rule != @columns[at].rule()) {
+    result == is_fair_accusation(@columns[at], @columns[@columns.size - 1])
+  }
+
+  claim if result {
+    0 <= at < @columns.size - 1
+      and is_fair_accusation(@columns[at], @columns[@columns.size - 1])
+      and not @is_withdrawn(at)
+  }
+
   latest = @columns.size - 1
   if not (0 <= at < latest) { return false }
   rule = @columns[at].rule()
@@ -132,7 +143,7 @@ pub spec fn is_fair_accusation(earlier: Column, later: Column) -> Bool {
 
 // Answers a complaint by naming a difference between the two cases. Returns whether it's accepted.
 pub fn Archive.distinguish(edit self, cited: Size, detail: Detail) -> Bool {
-  require @is_departure(cited)
+  proved require @is_departure(cited)
   claim @columns == old @columns
   claim result == situation.differ(
     @columns[cited].letter.situation,
@@ -155,7 +166,7 @@ pub fn Archive.distinguish(edit self, cited: Size, detail: Detail) -> Bool {
 
 // Answers a complaint by taking back the quoted column.
 pub fn Archive.withdraw(edit self, cited: Size) {
-  require @is_departure(cited)
+  proved require @is_departure(cited)
   claim @columns == old @columns
   claim @is_withdrawn(cited) and not @is_departure(cited)
 
@@ -164,7 +175,7 @@ pub fn Archive.withdraw(edit self, cited: Size) {
 
 // Leaves a complaint unanswered, so that both columns stand.
 pub fn Archive.keep_silent(edit self, cited: Size) {
-  require @is_departure(cited)
+  proved require @is_departure(cited)
   claim @columns == old @columns
   claim not @is_withdrawn(cited) and not @is_departure(cited)
 

@@ -118,6 +118,11 @@ pub fn Game.answer(edit self, answer: Answer) -> List<Event> {
 }
 
 fn settle(edit archive: Archive, complaint: Complaint, answer: Answer) -> Event {
+  proved require archive.is_departure(complaint.cited)
+
+  // The complaint is still open exactly when the player is told that it is.
+  claim (result is :rejected(_, _)) == archive.is_departure(complaint.cited)
+
   match answer {
     :distinguish(detail) => if not archive.distinguish(complaint.cited, detail) {
       return :rejected(complaint, detail)
