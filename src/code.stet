@@ -52,7 +52,7 @@ fn note(archive: Archive, reply: Reply, standing: [Size]) -> Text {
   match reply.defense {
     :distinction(fact) => {
       contrary = standing.filter(at => archive.columns[at].letter.situation.has(fact))
-      but_see = contrary.map(at => " But see {number(at)}.").join("")
+      but_see = if contrary.is_empty() { "" } else { " But see {contrary.map(number).join(", ")}." }
       "Except where {fact.clause}: {departure}{but_see}"
     }
     :withdrawal => "Taken back when {departure}"

@@ -8,6 +8,7 @@ import ./game { Answer, Event, Game, fewest_subscribers, season_weeks }
 import ./page { capitalized, heading, paragraph, spaced }
 import ./results { result_letter }
 import ./situation { Detail, Situation }
+import ./town { Outcome }
 
 const welcome = """
   YOU TOLD MRS. ABBOTT
@@ -44,7 +45,7 @@ const help = """
 pub type Desk {
   game: Game,
   draft: Advice? = none,  // Advice that's waiting for its reason.
-  reports_shown: Size = 0,
+  outcomes_shown: List<Outcome> = [],
   has_resigned: Bool = false,
 }
 
@@ -115,11 +116,11 @@ fn Desk.narrate(edit self, events: [Event]) -> Text {
       :printed(at) => "The Bugle goes to press.\n" + clippings.clipping(archive, at)
       :replied(complaint, reply) => paragraph(clippings.reception(archive, complaint, reply))
       :rejected(complaint, detail) => paragraph(clippings.rejection(archive, complaint, detail))
-      :reported(report) => result_letter(archive, report, @reports_shown)
+      :reported(report) => result_letter(archive, report, @outcomes_shown)
     }
 
     blocks.push(story + gain_line(event.gain()))
-    if event is :reported(_) { @reports_shown += 1 }
+    if event is :reported(report) { @outcomes_shown.push(report.outcome) }
   }
 
   is_same_complaint = events is [:rejected(_, _)] and @is_open()

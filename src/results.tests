@@ -13,7 +13,7 @@ fn reader(situation: Situation) -> Letter {
 test "a reader names the column, and says what was done and what was overlooked" {
   letter = reader(Situation { trouble: :turns, was_promised: true })
   report = Report { letter, did_ask: false, followed: 0, outcome: :terribly(:first_time) }
-  expect result_letter(printed(), report, 0).words().list().join(" ")
+  expect result_letter(printed(), report, []).words().list().join(" ")
     == [
       "Mr. Fenn followed No. 1 without asking. It was a disaster.",
       "[taking turns, first time, a promise, good times, nothing owed, private]",
@@ -28,14 +28,25 @@ test "a reader names the column, and says what was done and what was overlooked"
 test "a reader doesn't claim a reason that isn't true of them" {
   letter = reader(Situation { trouble: :borrowing })
   report = Report { letter, did_ask: false, followed: 0, outcome: :well }
-  expect not result_letter(printed(), report, 0).contains("promise was made")
+  expect not result_letter(printed(), report, []).contains("promise was made")
 }
 
 test "no blank is left unfilled" (advice: Advice, did_ask: Bool, turn: u8, pick: u8, fact: Fact?) {
   scene = all_scenes[Int(pick) % all_scenes.size]
   letter = Letter { ..reader(Situation { trouble: scene.trouble }), scene }
   outcome: Outcome = if fact is some(it) and it.detail != :trouble { :terribly(it) } else { :well }
+  earlier = List.filled(turn, outcome)
   archive = archive_of([column(promised, advice, :promise)])
-  expect not result_letter(archive, Report { letter, did_ask, followed: 0, outcome }, turn)
+  expect not result_letter(archive, Report { letter, did_ask, followed: 0, outcome }, earlier)
     .contains("<")
+}
+
+test "five regrets about the same fact all read differently, whatever comes between" {
+  var earlier = List<Outcome>(), endings = Set<Text>()
+  for _ in 0..5 {
+    endings.add(ending(:badly(:promise), :let_go, earlier))
+    earlier.append([:badly(:promise), :well, :well, :badly(:habit), :well])
+  }
+
+  expect endings.size == 5
 }
