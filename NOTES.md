@@ -15,3 +15,26 @@
 4. Readers follow only advice that I've already published, and they follow the closest column.
 5. What I printed never changes, and every explanation that I gave is in the code of manners.
 6. A letter says what its situation is, so I'm never judged on a detail that I wasn't told.
+
+## Other rules
+- A column scores one point for each detail that it shares with a reader, or four for its stated
+  reason. The reader follows the highest, and the newest in a tie, but nothing below four points.
+- Readers pass over a column that's withdrawn, or that has an exception covering them.
+- Each week the writer and two readers report, after that week's complaints are settled. A reader
+  who finds nothing to follow doesn't write.
+- Complaints come one at a time, beginning with the old case that's most like the new one.
+- A reply is about a rule, which is a reason with its advice. A withdrawal takes back every earlier
+  column that states it. An exception limits every column that states it, even a later one, unless
+  that column's own case has the excepted fact.
+- An exception stays in force even if the column that prompted it is withdrawn.
+- After a false distinction, the same person asks again. After silence, both columns stand, and the
+  old one can be quoted in another week.
+- The town's chief detail counts two and its other two count one each, when they point toward
+  firmness. A total of 0 or 1 calls for letting it go, 2 for a quiet word, and more for a foot down.
+  No town cares which kind of trouble it is.
+- Where it can be, every second letter is one that the columns so far get wrong or don't reach, and
+  no letter repeats an earlier one's situation.
+- The paper starts with 300 subscribers. The right advice wins 10, advice that's one step off loses
+  5, and the opposite advice loses 15. A false distinction or a withdrawal loses 5, and silence 10.
+  Below 200, the column is dropped.
+- The end of the input resigns, like `quit`. That prints the code, but not what the town cares about.
