@@ -46,10 +46,69 @@ spec fn is_sound(reply: Reply, columns: [Column]) -> Bool {
     }
 }
 
+// These say what the replies have done, from the cases themselves. The claims hold the code to
+// them, so they mustn't call `Column.rule`, `Reply.withdraws` or `Reply.excepts`.
+
+// The reply answered a complaint that quoted the same advice, for the same reason, as this column.
+spec fn is_about(reply: Reply, archive: Archive, at: Int) -> Bool {
+  quoted = archive.columns.get(reply.cited) else return false
+  column = archive.columns.get(at) else return false
+  quoted.advice == column.advice
+    and quoted.reason == column.reason
+    and not situation.differ(quoted.letter.situation, column.letter.situation, column.reason)
+}
+
+pub spec fn was_taken_back(archive: Archive, at: Int) -> Bool {
+  any reply in archive.replies {
+    reply.defense is :withdrawal and is_about(reply, archive, at) and at < reply.challenged
+  }
+}
+
+// A difference that was once accepted also lies between the column's case and this one.
+pub spec fn was_distinguished(archive: Archive, at: Int, case: Situation) -> Bool {
+  any reply in archive.replies {
+    reply.defense is :distinction(fact)
+      and is_about(reply, archive, at)
+      and not situation.differ(
+        case,
+        archive.columns[reply.challenged].letter.situation,
+        fact.detail,
+      )
+      and situation.differ(case, archive.columns[at].letter.situation, fact.detail)
+  }
+}
+
+spec fn was_ignored_this_week(archive: Archive, at: Int) -> Bool {
+  any reply in archive.replies {
+    reply.defense is :silence
+      and is_about(reply, archive, at)
+      and reply.challenged == archive.columns.size - 1
+  }
+}
+
+// The archive has gained one reply and nothing else. It defends the latest column against `cited`.
+pub spec fn has_one_more_reply(was: Archive, now: Archive, cited: Int, defense: Defense) -> Bool {
+  now.columns == was.columns
+    and now.replies.last() is some(reply)
+    and now.replies == was.replies + [reply]
+    and reply.cited == cited
+    and reply.challenged == now.columns.size - 1
+    and reply.defense == defense
+}
+
 pub fn Archive.new() -> Archive { Archive {} }
 
 pub fn Archive.publish(edit self, take column: Column) {
   claim @columns == old @columns + [old column]
+  claim @replies == old @replies
+
+  // Whatever was said in earlier weeks, nobody gets away with two answers to the very same case.
+  claim every at, earlier in old @columns {
+    if earlier.letter.situation == (old column).letter.situation
+        and earlier.advice != (old column).advice {
+      @is_departure(at) or was_taken_back(old self, at)
+    }
+  }
 
   @columns.push(column)
 }
@@ -70,6 +129,7 @@ fn Reply.excepts(self, column: Column, situation: Situation) -> Bool {
 
 pub fn Archive.is_withdrawn(self, at: Int) -> Bool {
   require 0 <= at < @columns.size
+  claim result == was_taken_back(self, at)
 
   @replies.any(reply => reply.withdraws(@columns[at], at))
 }
@@ -77,6 +137,7 @@ pub fn Archive.is_withdrawn(self, at: Int) -> Bool {
 // Whether the column at `at` is neither withdrawn nor distinguished from this situation.
 pub fn Archive.stands(self, at: Int, situation: Situation) -> Bool {
   require 0 <= at < @columns.size
+  claim result == not (was_taken_back(self, at) or was_distinguished(self, at, situation))
 
   // No explanation takes away the advice from the very case that it was given for.
   claim if situation == @columns[at].letter.situation { result == not @is_withdrawn(at) }
@@ -86,6 +147,15 @@ pub fn Archive.stands(self, at: Int, situation: Situation) -> Bool {
 
 // Whether the latest column departs from the one at `at`, and no reply has dealt with that.
 pub fn Archive.is_departure(self, at: Int) -> Bool {
+  // There are just three excuses for a change of tune.
+  claim if 0 <= at < @columns.size - 1 {
+    result
+      == (is_fair_accusation(@columns[at], @columns[@columns.size - 1])
+        and not was_taken_back(self, at)
+        and not was_distinguished(self, at, @columns[@columns.size - 1].letter.situation)
+        and not was_ignored_this_week(self, at))
+  }
+
   // A fair accusation can only be escaped by a reply about that very rule.
   claim if 0 <= at < @columns.size - 1 and @replies.all(it => it.rule != @columns[at].rule()) {
     result == is_fair_accusation(@columns[at], @columns[@columns.size - 1])
@@ -156,6 +226,7 @@ pub fn Archive.distinguish(edit self, cited: Size, detail: Detail) -> Bool {
       and reply.cited == cited
       and reply.defense is :distinction(drawn)
       and drawn.detail == detail
+      and has_one_more_reply(old self, self, cited, :distinction(drawn))
   }
 
   fact = @columns[@columns.size - 1].letter.situation.fact(detail)
@@ -167,7 +238,7 @@ pub fn Archive.distinguish(edit self, cited: Size, detail: Detail) -> Bool {
 // Answers a complaint by taking back the quoted column.
 pub fn Archive.withdraw(edit self, cited: Size) {
   proved require @is_departure(cited)
-  claim @columns == old @columns
+  claim has_one_more_reply(old self, self, cited, :withdrawal)
   claim @is_withdrawn(cited) and not @is_departure(cited)
 
   @replies.push(@reply(cited, :withdrawal))
@@ -176,7 +247,7 @@ pub fn Archive.withdraw(edit self, cited: Size) {
 // Leaves a complaint unanswered, so that both columns stand.
 pub fn Archive.keep_silent(edit self, cited: Size) {
   proved require @is_departure(cited)
-  claim @columns == old @columns
+  claim has_one_more_reply(old self, self, cited, :silence)
   claim not @is_withdrawn(cited) and not @is_departure(cited)
 
   @replies.push(@reply(cited, :silence))

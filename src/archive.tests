@@ -81,3 +81,20 @@ test "silence ends one complaint, and the old column can be quoted again" {
   archive.publish(column(hard_up, :let_go, :hardship))
   expect archive.complaint() == 0
 }
+
+test "an exception outlives the column that prompted it" {
+  var archive = challenged()
+  expect archive.distinguish(0, :hardship)
+  archive.publish(column(hard_up, :quiet_word, :gossip))
+  expect archive.complaint() == 1
+  archive.withdraw(1)
+  expect archive.complaint() is none and not archive.stands(0, hard_up)
+}
+
+test "a rule that's withdrawn and stated afresh can be quoted afresh" {
+  var archive = challenged()
+  archive.withdraw(0)
+  archive.publish(abbott())
+  archive.publish(column(promised, :quiet_word, :gossip))
+  expect archive.complaint() == 2
+}
