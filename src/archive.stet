@@ -188,11 +188,17 @@ pub fn Archive.complaint(self) -> Size? {
     at < @columns.size - 1 and is_fair_accusation(@columns[at], @columns[@columns.size - 1])
   }
 
+  claim if result is some(at) { is_most_alike(self, at, @columns.size) }
+
   latest = try @columns.last()
   var cited: Size? = none, best = -1
   for at, column in @columns {
     invariant if cited is none {
       best == -1 and every seen in 0..at { not @is_departure(seen) }
+    }
+
+    invariant if cited is some(chosen) {
+      best == likeness_to_latest(self, chosen) and is_most_alike(self, chosen, at)
     }
 
     likeness = column.letter.situation.likeness(latest.letter.situation)
@@ -203,6 +209,21 @@ pub fn Archive.complaint(self) -> Size? {
   }
 
   cited
+}
+
+// Of the first `count` columns, none that can be quoted is more like the latest than this one is.
+spec fn is_most_alike(archive: Archive, chosen: Int, count: Int) -> Bool {
+  every at in 0..count {
+    if archive.is_departure(at) {
+      likeness_to_latest(archive, at) <= likeness_to_latest(archive, chosen)
+    }
+  }
+}
+
+spec fn likeness_to_latest(archive: Archive, at: Int) -> Int {
+  earlier = archive.columns.get(at) else return 0
+  latest = archive.columns.last() else return 0
+  situation.shared_details(earlier.letter.situation, latest.letter.situation)
 }
 
 // The advice has changed, although the two cases agree on the detail that decided the first.

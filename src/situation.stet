@@ -54,6 +54,7 @@ pub fn Situation.facts(self) -> List<Fact> { Detail.all.map(detail => @fact(deta
 
 // Counts the details on which two situations agree.
 pub fn Situation.likeness(self, other: Situation) -> Int {
+  claim result == shared_details(self, other)
   claim 0 <= result <= 6
   claim (result == 6) == (self == other)
 
@@ -72,6 +73,10 @@ pub spec fn differ(a: Situation, b: Situation, detail: Detail) -> Bool {
     :favor => a.is_favor_owed != b.is_favor_owed
     :gossip => a.is_public != b.is_public
   }
+}
+
+pub spec fn shared_details(a: Situation, b: Situation) -> Int {
+  Detail.all.count(detail => not differ(a, b, detail))
 }
 
 pub fn all_situations() -> List<Situation> {
