@@ -96,6 +96,11 @@ pub spec fn has_one_more_reply(was: Archive, now: Archive, cited: Int, defense: 
     and reply.defense == defense
 }
 
+// All that was in print still is, unchanged and in its place.
+pub spec fn only_adds(was: Archive, now: Archive) -> Bool {
+  was.columns.is_prefix_of(now.columns) and was.replies.is_prefix_of(now.replies)
+}
+
 pub fn Archive.new() -> Archive { Archive {} }
 
 pub fn Archive.publish(edit self, take column: Column) {

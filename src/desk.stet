@@ -1,5 +1,5 @@
 // The columnist's desk: takes a typed line, and returns what to print.
-import ./archive { Advice }
+import ./archive { Advice, only_adds }
 import ./clippings
 import ./code { code_of_manners }
 import ./command { Command, advice_key, detail_key }
@@ -48,6 +48,8 @@ pub type Desk {
   outcomes_shown: List<Outcome> = [],
   has_resigned: Bool = false,
 }
+  // Nothing that the player types takes anything out of the archive.
+  claim every method { only_adds((old @game).paper.archive, @game.paper.archive) }
 
 pub fn Desk.new(town: u64) -> Desk { Desk { game: Game.new(town) } }
 

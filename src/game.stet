@@ -1,12 +1,12 @@
 // A season of the column. Each week has a letter, an answer, any complaints about the answer, and
 // then news of how the advice in print has been working out.
 import random
-import ./archive { Advice, Archive, Column, Reply }
+import ./archive { Advice, Archive, Column, Reply, has_one_more_reply, only_adds }
 import ./letter { Letter }
 import ./post { Post }
 import ./readers { closest }
 import ./scenes { Scene }
-import ./situation { Detail, Situation }
+import ./situation { Detail, Situation, differ }
 import ./town { Outcome, Town }
 
 pub const season_weeks = 12
@@ -57,6 +57,9 @@ pub type Paper {
 
 pub type Game { pub readonly paper: Paper, pub readonly stage: Stage }
   claim is_fitting(@stage, @paper.archive)
+  // No move loses anything that was printed, or changes the town's mind.
+  claim every method { only_adds((old @paper).archive, @paper.archive) }
+  claim every method { @paper.town == (old @paper).town }
 
 // Every accusation is one that the archive bears out, and the season only goes on once there are
 // none left.
@@ -80,7 +83,38 @@ spec fn is_founded(event: Event, archive: Archive) -> Bool {
   }
 }
 
+// The player's answer is judged on the detail that they named. The archive records just that
+// answer, or nothing if it's refused, and `event` tells them which.
+spec fn is_ruling(
+  event: Event,
+  was: Archive,
+  now: Archive,
+  complaint: Complaint,
+  answer: Answer,
+) -> Bool {
+  earlier = was.columns.get(complaint.cited) else return false
+  latest = was.columns.last() else return false
+  if answer is :distinguish(detail)
+      and not differ(earlier.letter.situation, latest.letter.situation, detail) {
+    return event == :rejected(complaint, detail) and now == was
+  }
+
+  defense: archive.Defense = match answer {
+    :distinguish(detail) => :distinction(latest.letter.situation.fact(detail))
+    :withdraw => :withdrawal
+    :keep_silent => :silence
+  }
+
+  has_one_more_reply(was, now, complaint.cited, defense)
+    and event is :replied(answered, reply)
+    and answered == complaint
+    and now.replies.last() == reply
+}
+
 pub fn Game.new(seed: u64) -> Game {
+  claim result.paper.archive.columns.is_empty() and result.paper.archive.replies.is_empty()
+  claim result.stage is :advising(_)
+
   var rng = random.new(seed)
   town = Town.new(edit rng)
   var post = Post.new(rng)
@@ -94,6 +128,13 @@ pub fn Game.new(seed: u64) -> Game {
 // Prints an answer to this week's letter, and returns what comes of it.
 pub fn Game.advise(edit self, advice: Advice, reason: Detail) -> List<Event> {
   require @stage is :advising(_)
+  spec was = (old @paper).archive
+
+  // What's printed is this week's letter, with the advice and the reason that were given.
+  claim old @stage is :advising(asked)
+    and @paper.archive.columns == was.columns + [Column { letter: asked, advice, reason }]
+  claim @paper.archive.replies == was.replies
+  claim result.first() is some(:printed(at)) and at == was.columns.size
   claim every event in result { is_founded(event, @paper.archive) }
 
   :advising(letter) = @stage else panic("there's no letter to answer")
@@ -106,6 +147,15 @@ pub fn Game.advise(edit self, advice: Advice, reason: Detail) -> List<Event> {
 // Answers the open complaint, and returns what comes of it.
 pub fn Game.answer(edit self, answer: Answer) -> List<Event> {
   require @stage is :defending(_)
+  claim old @stage is :defending(open)
+    and result.first() is some(move)
+    and is_ruling(move, (old @paper).archive, @paper.archive, open, answer)
+
+  // After a false distinction the same person asks again, unless it has cost the player the column.
+  claim if result.first() is some(:rejected(_, _)) {
+    result.size == 1 and (@stage == old @stage or @stage == :over(:dropped))
+  }
+
   claim every event in result { is_founded(event, @paper.archive) }
 
   :defending(complaint) = @stage else panic("there's no complaint to answer")
@@ -119,6 +169,7 @@ pub fn Game.answer(edit self, answer: Answer) -> List<Event> {
 
 fn settle(edit archive: Archive, complaint: Complaint, answer: Answer) -> Event {
   proved require archive.is_departure(complaint.cited)
+  claim is_ruling(result, old archive, archive, complaint, answer)
 
   // The complaint is still open exactly when the player is told that it is.
   claim (result is :rejected(_, _)) == archive.is_departure(complaint.cited)
@@ -138,7 +189,8 @@ fn settle(edit archive: Archive, complaint: Complaint, answer: Answer) -> Event 
 // beginning with the move, and where that leaves them.
 fn Paper.go_on(edit self, move: Event) -> (List<Event>, Stage) {
   require move is not :reported(_)
-  claim @archive == old @archive
+  claim @archive == old @archive and @town == old @town
+  claim result.0.first() == move
   claim is_fitting(result.1, @archive)
   claim every event in result.0 { is_founded(event, @archive) }
 
