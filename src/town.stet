@@ -14,7 +14,12 @@ pub table leaning(fact: Fact) -> Leaning {
 
 // A town cares about three details, and about the chief one as much as the other two together.
 pub data Town { chief: Detail, second: Detail, third: Detail }
-  where chief != :trouble and second != :trouble and third != :trouble
+  where chief != :trouble
+    and second != :trouble
+    and third != :trouble
+    and chief != second
+    and chief != third
+    and second != third
 
 // A bad outcome names the fact that the advice overlooked.
 pub type Outcome = well | badly(Fact) | terribly(Fact)
@@ -28,7 +33,25 @@ fn weight(situation: Situation, detail: Detail) -> Int {
   if leaning(situation.fact(detail)) == :firmer { 1 } else { 0 }
 }
 
+// Says from the fields alone what calls for firmness, so that claims needn't trust `leaning`.
+spec fn calls_for_firmness(situation: Situation, detail: Detail) -> Bool {
+  match detail {
+    :trouble => false
+    :habit => situation.is_habit
+    :promise => situation.was_promised
+    :hardship => not situation.has_hard_times
+    :favor => not situation.is_favor_owed
+    :gossip => situation.is_public
+  }
+}
+
 pub fn Town.best_advice(self, situation: Situation) -> Advice {
+  spec by_chief = calls_for_firmness(situation, @chief)
+  spec by_second = calls_for_firmness(situation, @second)
+  spec by_third = calls_for_firmness(situation, @third)
+  claim (result == :foot_down) == (by_chief and (by_second or by_third))
+  claim (result == :let_go) == not (by_chief or (by_second and by_third))
+
   match 2 * weight(situation, @chief) + weight(situation, @second) + weight(situation, @third) {
     0 | 1 => :let_go
     2 => :quiet_word
@@ -39,9 +62,13 @@ pub fn Town.best_advice(self, situation: Situation) -> Advice {
 pub fn Town.outcome(self, situation: Situation, advice: Advice) -> Outcome {
   claim never panics
   claim (result is :well) == (advice == @best_advice(situation))
+  claim (result is :terribly(_))
+    == ((advice, @best_advice(situation)) is (:let_go, :foot_down) | (:foot_down, :let_go))
 
-  // What went wrong is blamed on something that's true of the case.
-  claim if result is :badly(fact) | :terribly(fact) { situation.has(fact) }
+  // What went wrong is blamed on something that's true of the case, and that the town cares about.
+  claim if result is :badly(fact) | :terribly(fact) {
+    situation.has(fact) and [@chief, @second, @third].has(fact.detail)
+  }
 
   error = Int(@best_advice(situation)) - Int(advice)
   if error == 0 { return :well }
