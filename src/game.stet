@@ -32,6 +32,8 @@ pub type Event =
 
 // How many subscribers an event wins or loses.
 pub fn Event.gain(self) -> Int {
+  claim result == worth(self)
+
   match self {
     :printed(_) => 0
     :replied(_, reply) => match reply.defense {
@@ -48,6 +50,18 @@ pub fn Event.gain(self) -> Int {
   }
 }
 
+// The costs as NOTES.md gives them. The claims hold `gain` to these, so keep the two apart.
+spec fn worth(event: Event) -> Int {
+  match event {
+    :reported(Report { outcome: :well, .. }) => 10
+    :printed(_) | :replied(_, Reply { defense: :distinction(_), .. }) => 0
+    :reported(Report { outcome: :badly(_), .. }) => -5
+    :rejected(_, _) | :replied(_, Reply { defense: :withdrawal, .. }) => -5
+    :replied(_, Reply { defense: :silence, .. }) => -10
+    :reported(Report { outcome: :terribly(_), .. }) => -15
+  }
+}
+
 pub type Paper {
   pub readonly town: Town,
   pub readonly archive: Archive,
@@ -57,6 +71,7 @@ pub type Paper {
 
 pub type Game { pub readonly paper: Paper, pub readonly stage: Stage }
   claim is_fitting(@stage, @paper.archive)
+  claim is_on_schedule(@stage, @paper)
   // No move loses anything that was printed, or changes the town's mind.
   claim every method { only_adds((old @paper).archive, @paper.archive) }
   claim every method { @paper.town == (old @paper).town }
@@ -68,6 +83,17 @@ spec fn is_fitting(stage: Stage, archive: Archive) -> Bool {
     :defending(complaint) => archive.is_departure(complaint.cited)
     :over(:dropped) => true
     else => every at in 0..archive.columns.size { not archive.is_departure(at) }
+  }
+}
+
+// The column is dropped exactly when it's below 200 subscribers, and otherwise runs for 12 weeks.
+spec fn is_on_schedule(stage: Stage, paper: Paper) -> Bool {
+  weeks = paper.archive.columns.size
+  match stage {
+    :advising(_) => paper.subscribers >= 200 and weeks < 12
+    :defending(_) => paper.subscribers >= 200 and weeks <= 12
+    :over(:finished) => paper.subscribers >= 200 and weeks == 12
+    :over(:dropped) => paper.subscribers < 200
   }
 }
 
@@ -113,7 +139,7 @@ spec fn is_ruling(
 
 pub fn Game.new(seed: u64) -> Game {
   claim result.paper.archive.columns.is_empty() and result.paper.archive.replies.is_empty()
-  claim result.stage is :advising(_)
+  claim result.stage is :advising(_) and result.paper.subscribers == 300
 
   var rng = random.new(seed)
   town = Town.new(edit rng)
@@ -136,6 +162,7 @@ pub fn Game.advise(edit self, advice: Advice, reason: Detail) -> List<Event> {
   claim @paper.archive.replies == was.replies
   claim result.first() is some(:printed(at)) and at == was.columns.size
   claim every event in result { is_founded(event, @paper.archive) }
+  claim @paper.subscribers == (old @paper).subscribers + result.sum(worth)
 
   :advising(letter) = @stage else panic("there's no letter to answer")
   @paper.archive.publish(Column { letter, advice, reason })
@@ -157,6 +184,7 @@ pub fn Game.answer(edit self, answer: Answer) -> List<Event> {
   }
 
   claim every event in result { is_founded(event, @paper.archive) }
+  claim @paper.subscribers == (old @paper).subscribers + result.sum(worth)
 
   :defending(complaint) = @stage else panic("there's no complaint to answer")
   event = settle(edit @paper.archive, complaint, answer)
@@ -192,6 +220,8 @@ fn Paper.go_on(edit self, move: Event) -> (List<Event>, Stage) {
   claim @archive == old @archive and @town == old @town
   claim result.0.first() == move
   claim is_fitting(result.1, @archive)
+  claim if @archive.columns.size <= 12 { is_on_schedule(result.1, self) }
+  claim @subscribers == old @subscribers + result.0.sum(worth)
   claim every event in result.0 { is_founded(event, @archive) }
 
   @subscribers += move.gain()

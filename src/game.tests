@@ -86,6 +86,21 @@ test "a false distinction leaves the same complaint open, until the editor has h
   expect game.stage == :over(:dropped) and game.paper.archive.replies.is_empty()
 }
 
+test "each kind of reply has its price" {
+  (answer, price): (Answer, Int) = each(
+    (:distinguish(:trouble), 5),
+    (:withdraw, 5),
+    (:keep_silent, 10),
+    (:distinguish(:promise), 0),
+  )
+
+  // In this town, the first two letters have the kind of trouble in common, and differ on promise.
+  var game = Game.new(7)
+  _ = game.advise(:foot_down, :trouble)
+  _ = game.advise(:let_go, :trouble)
+  expect game.answer(answer)[0].gain() == -price
+}
+
 test "a reader whose story has been in the paper follows that column" (seed: u64) {
   var game = Game.new(seed)
   while game.stage is :advising(_) {
