@@ -98,15 +98,34 @@ spec fn is_on_schedule(stage: Stage, paper: Paper) -> Bool {
 }
 
 // A report is about a column that's in print: the writer's own answer, or else the closest one.
-spec fn is_founded(event: Event, archive: Archive) -> Bool {
+// It says what that column's advice comes to in their own case.
+spec fn is_founded(event: Event, archive: Archive, town: Town) -> Bool {
   if event is :reported(report) {
     report.followed < archive.columns.size
+      and report.outcome
+        == town.outcome(report.letter.situation, archive.columns[report.followed].advice)
       and if report.did_ask {
         archive.columns[report.followed].letter == report.letter
       } else {
         closest(archive, report.letter.situation) == report.followed
       }
   }
+}
+
+// The week's writer reports, and then at most two readers who didn't ask.
+spec fn is_mail(events: [Event], archive: Archive) -> Bool {
+  1 <= events.size <= 3 and every at, event in events {
+    event is :reported(report)
+      and report.did_ask == (at == 0)
+      and if at == 0 { report.followed == archive.columns.size - 1 }
+  }
+}
+
+// A move is followed by the mail once the week's complaints are settled, and never before.
+spec fn has_mail_when_due(events: [Event], stage: Stage, archive: Archive) -> Bool {
+  if events.size <= 1 { return stage is :defending(_) | :over(:dropped) }
+  is_mail(events[1..], archive)
+    and every at in 0..archive.columns.size { not archive.is_departure(at) }
 }
 
 // The player's answer is judged on the detail that they named. The archive records just that
@@ -161,7 +180,8 @@ pub fn Game.advise(edit self, advice: Advice, reason: Detail) -> List<Event> {
     and @paper.archive.columns == was.columns + [Column { letter: asked, advice, reason }]
   claim @paper.archive.replies == was.replies
   claim result.first() is some(:printed(at)) and at == was.columns.size
-  claim every event in result { is_founded(event, @paper.archive) }
+  claim every event in result { is_founded(event, @paper.archive, @paper.town) }
+  claim has_mail_when_due(result, @stage, @paper.archive)
   claim @paper.subscribers == (old @paper).subscribers + result.sum(worth)
 
   :advising(letter) = @stage else panic("there's no letter to answer")
@@ -183,7 +203,8 @@ pub fn Game.answer(edit self, answer: Answer) -> List<Event> {
     result.size == 1 and (@stage == old @stage or @stage == :over(:dropped))
   }
 
-  claim every event in result { is_founded(event, @paper.archive) }
+  claim every event in result { is_founded(event, @paper.archive, @paper.town) }
+  claim has_mail_when_due(result, @stage, @paper.archive)
   claim @paper.subscribers == (old @paper).subscribers + result.sum(worth)
 
   :defending(complaint) = @stage else panic("there's no complaint to answer")
@@ -220,9 +241,10 @@ fn Paper.go_on(edit self, move: Event) -> (List<Event>, Stage) {
   claim @archive == old @archive and @town == old @town
   claim result.0.first() == move
   claim is_fitting(result.1, @archive)
+  claim has_mail_when_due(result.0, result.1, @archive)
   claim if @archive.columns.size <= 12 { is_on_schedule(result.1, self) }
   claim @subscribers == old @subscribers + result.0.sum(worth)
-  claim every event in result.0 { is_founded(event, @archive) }
+  claim every event in result.0 { is_founded(event, @archive, @town) }
 
   @subscribers += move.gain()
   if @subscribers < fewest_subscribers { return ([move], :over(:dropped)) }
@@ -239,7 +261,8 @@ fn Paper.go_on(edit self, move: Event) -> (List<Event>, Stage) {
 }
 
 fn reports(edit post: Post, archive: Archive, town: Town) -> List<Event> {
-  claim every event in result { is_founded(event, archive) }
+  claim every event in result { is_founded(event, archive, town) }
+  claim is_mail(result, archive)
 
   latest = archive.columns.size - 1
   answered = archive.columns[latest]
