@@ -32,8 +32,8 @@
 - The town's chief detail counts two and its other two count one each, when they point toward
   firmness. A total of 0 or 1 calls for letting it go, 2 for a quiet word, and more for a foot down.
   No town cares which kind of trouble it is.
-- Where it can be, every second letter is one that the columns so far get wrong or don't reach, and
-  no letter repeats an earlier one's situation.
+- No letter repeats an earlier one's story or situation. Every second letter is one that the columns
+  so far get wrong or don't reach, unless no story that's left has such a case.
 - The paper starts with 300 subscribers. The right advice wins 10, advice that's one step off loses
   5, and the opposite advice loses 15. A false distinction or a withdrawal loses 5, and silence 10.
   Below 200, the column is dropped.

@@ -3,10 +3,10 @@
 import random
 import ./archive { Advice, Archive, Column, Reply, has_one_more_reply, only_adds }
 import ./letter { Letter }
-import ./post { Post }
+import ./post { Post, can_tell }
 import ./readers { closest }
 import ./scenes { Scene }
-import ./situation { Detail, Situation, differ }
+import ./situation { Detail, Situation, all_situations, differ }
 import ./town { Outcome, Town }
 
 pub const season_weeks = 12
@@ -72,6 +72,7 @@ pub type Paper {
 pub type Game { pub readonly paper: Paper, pub readonly stage: Stage }
   claim is_fitting(@stage, @paper.archive)
   claim is_on_schedule(@stage, @paper)
+  claim if @stage is :advising(letter) { is_new(letter, @paper.archive) }
   // No move loses anything that was printed, or changes the town's mind.
   claim every method { only_adds((old @paper).archive, @paper.archive) }
   claim every method { @paper.town == (old @paper).town }
@@ -95,6 +96,10 @@ spec fn is_on_schedule(stage: Stage, paper: Paper) -> Bool {
     :over(:finished) => paper.subscribers >= 200 and weeks == 12
     :over(:dropped) => paper.subscribers < 200
   }
+}
+
+spec fn is_new(letter: Letter, archive: Archive) -> Bool {
+  every column in archive.columns { column.letter.situation != letter.situation }
 }
 
 // A report is about a column that's in print: the writer's own answer, or else the closest one.
@@ -241,6 +246,7 @@ fn Paper.go_on(edit self, move: Event) -> (List<Event>, Stage) {
   claim @archive == old @archive and @town == old @town
   claim result.0.first() == move
   claim is_fitting(result.1, @archive)
+  claim if result.1 is :advising(letter) { is_new(letter, @archive) }
   claim has_mail_when_due(result.0, result.1, @archive)
   claim if @archive.columns.size <= 12 { is_on_schedule(result.1, self) }
   claim @subscribers == old @subscribers + result.0.sum(worth)
@@ -296,11 +302,25 @@ pub fn is_well_served(situation: Situation, archive: Archive, town: Town) -> Boo
     and archive.columns[at].advice == town.best_advice(situation)
 }
 
-// Every other letter is a hard case: one that the columns so far get wrong, or don't reach.
+fn unanswered(archive: Archive) -> List<Situation> {
+  all_situations().filter(case => not archive.columns.any(it => it.letter.situation == case))
+}
+
+// The new cases that the columns so far get wrong, or don't reach.
+fn hard_cases(archive: Archive, town: Town) -> List<Situation> {
+  unanswered(archive).filter(case => not is_well_served(case, archive, town))
+}
+
+// Every letter is a new case, and every other one is a hard case if there's a story left for one.
 fn next_letter(edit post: Post, archive: Archive, town: Town) -> Letter {
-  wants_hard_case = archive.columns.size % 2 == 1
-  post.request(situation => {
-    not archive.columns.any(column => column.letter.situation == situation)
-      and not (wants_hard_case and is_well_served(situation, archive, town))
-  })
+  claim is_new(result, archive)
+  claim if archive.columns.size % 2 == 1 and can_tell(old post, hard_cases(archive, town)) {
+    not is_well_served(result.situation, archive, town)
+  }
+
+  if archive.columns.size % 2 == 1 and post.request(hard_cases(archive, town)) is some(letter) {
+    return letter
+  }
+
+  post.request(unanswered(archive)) else panic("a season is too short to use up the stories")
 }

@@ -1,3 +1,6 @@
+import ./command
+import ./scenes { all_scenes }
+import ./situation { all_situations }
 import ./town { leaning }
 
 // How a made-up player chooses advice.
@@ -12,6 +15,7 @@ fn wise_answer(town: Town, situation: Situation) -> (Advice, Detail) {
 }
 
 // Plays a season with true distinctions, which for the wise are those that the town cares about.
+// It checks each letter as it comes.
 fn play(seed: u64, style: Style) -> Game {
   var game = Game.new(seed), rng = random.new(seed)
   town = game.paper.town
@@ -20,6 +24,7 @@ fn play(seed: u64, style: Style) -> Game {
     rng.shuffle(edit details)
     match game.stage {
       :advising(letter) => {
+        check_letter(letter, game.paper)
         (advice, reason) = match style {
           :wise => wise_answer(town, letter.situation)
           :random => (Advice.all[rng.below(3)], details[0])
@@ -110,4 +115,50 @@ test "a reader whose story has been in the paper follows that column" (seed: u64
       expect same is none or same == report.followed
     }
   }
+}
+
+// Checks each week's letter against the columns that came before it.
+fn check_letter(letter: Letter, paper: Paper) {
+  answered = paper.archive.columns.map(column => column.letter)
+  expect not answered.any(it => it.situation == letter.situation or it.scene == letter.scene)
+  week = answered.size + 1
+  if week % 2 == 1 { return }
+
+  untold = all_scenes.filter(scene => not answered.any(it => it.scene == scene))
+  hard_cases = all_situations().filter(case => {
+    followed = closest(paper.archive, case).map(at => paper.archive.columns[at].advice)
+    followed != paper.town.best_advice(case)
+      and untold.any(scene => scene.trouble == case.trouble)
+      and not answered.any(it => it.situation == case)
+  })
+
+  expect hard_cases.is_empty() or hard_cases.has(letter.situation)
+}
+
+test "no letter repeats a case, and every second one is a hard case" (seed: u64, style: Style) {
+  _ = play(seed, style)
+}
+
+// Each of these players gets one kind of trouble entirely right. The first four were once sent a
+// case that they had already answered, and the last an easy one while there were hard ones left.
+test "the letters keep to that rule for a player who leaves few hard cases" {
+  (seed, moves) = each(
+    (65, "a4 c4 b3 3 b4 5 a3 3 4 a6 6 a4 c4 1 6 a4 b4 1 3 b3 4 4 6"),
+    (230, "c2 a2 c2 b4 4 6 c2 6 b4 4 c2 2 a6 6 b4 2 a2 2 a2"),
+    (147, "c4 b4 a4 2 b4 2 a4 6 b6 6 c2"),
+    (321, "b2 a4 6 c4 3 b6 6 c3 b4 4 2 a3 4 3 b3 4 a1 6"),
+    (9, "c2 b3 3 c4 4 b2 2 b2 a2 2 3 a2 4"),
+  )
+
+  var game = Game.new(u64(seed))
+  for move in moves.words() {
+    _ = match command.parse(move) {
+      some(:advice_and_detail(advice, reason)) => game.advise(advice, reason)
+      some(:detail(detail)) => game.answer(:distinguish(detail))
+      else => panic("{move} isn't a move")
+    }
+  }
+
+  :advising(letter) = game.stage else panic("no letter came")
+  check_letter(letter, game.paper)
 }

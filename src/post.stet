@@ -39,7 +39,7 @@ pub type Post {
   // Those who ask for advice are never among those who take it without asking.
   askers: Deck<Text>,
   readers: Deck<Text>,
-  askers_scenes: Deck<Scene>,
+  pub readonly untold: List<Scene>,  // The stories that nobody has asked about yet.
   readers_scenes: Deck<Scene>,
   men: Deck<Text>,
   women: Deck<Text>,
@@ -51,42 +51,64 @@ pub fn Post.new(take rng: random.Rng) -> Post {
   people = rng.sample(townspeople, townspeople.size)
   askers = shuffled(copy people[..12], edit rng)
   readers = shuffled(copy people[12..], edit rng)
-  askers_scenes = shuffled(all_scenes.filter(scene => scene != ladder), edit rng)
+  var untold = all_scenes.filter(scene => scene != ladder)
+  rng.shuffle(edit untold)
   readers_scenes = shuffled(all_scenes, edit rng)
   men = shuffled(mens_names, edit rng)
   women = shuffled(womens_names, edit rng)
   first_wording = rng.below(420)
-  Post { rng, askers, readers, askers_scenes, readers_scenes, men, women, first_wording }
+  Post { rng, askers, readers, untold, readers_scenes, men, women, first_wording }
 }
 
-pub fn Post.first_letter(edit self) -> Letter { @letter("Mrs. Abbott", ladder, 0, _ => true) }
-
-// Returns a request for advice, in a situation that's `wanted` if its scene has any such.
-pub fn Post.request(edit self, wanted: fn(Situation) -> Bool) -> Letter {
-  scene = @askers_scenes.deal()
-  @letter(@askers.deal(), scene, @askers_scenes.dealt, wanted)
+pub fn Post.first_letter(edit self) -> Letter {
+  @letter("Mrs. Abbott", ladder, 0, situations_for(ladder, all_situations()))
 }
 
-// Returns the trouble of a reader who doesn't ask, chosen as for `request`.
+// Returns a request for advice in one of the `wanted` situations, with the next story that suits
+// any of them. Returns none if no such story is left.
+pub fn Post.request(edit self, wanted: [Situation]) -> Letter? {
+  claim (result is not none) == can_tell(old self, wanted)
+  claim if result is some(letter) { wanted.has(letter.situation) }
+
+  at = try @untold.find_where(scene => wanted.any(it => it.trouble == scene.trouble))
+  scene = @untold.remove(at)
+  writer = @askers.deal()
+  @letter(writer, scene, @askers.dealt, situations_for(scene, wanted))
+}
+
+pub spec fn can_tell(post: Post, situations: [Situation]) -> Bool {
+  any scene in post.untold {
+    any it in situations { it.trouble == scene.trouble }
+  }
+}
+
+// Returns the trouble of a reader who doesn't ask, in a situation that's `wanted` if its scene has
+// any such.
 pub fn Post.reader(edit self, wanted: fn(Scene, Situation) -> Bool) -> Letter {
   scene = @readers_scenes.deal()
-  @letter(@readers.deal(), scene, @readers_scenes.dealt, situation => wanted(scene, situation))
+  possible = situations_for(scene, all_situations())
+  likely = possible.filter(situation => wanted(scene, situation))
+  writer = @readers.deal()
+  @letter(writer, scene, @readers_scenes.dealt, if likely.is_empty() { possible } else { likely })
 }
 
 // Returns the name of someone who reads the column closely.
 pub fn Post.stickler(edit self) -> Text { @readers.deal() }
+
+fn situations_for(scene: Scene, situations: [Situation]) -> List<Situation> {
+  situations.filter(it => it.trouble == scene.trouble)
+}
 
 fn Post.letter(
   edit self,
   writer: Str,
   scene: Scene,
   turn: Size,
-  wanted: fn(Situation) -> Bool,
+  situations: [Situation],
 ) -> Letter {
-  possible = all_situations().filter(it => it.trouble == scene.trouble)
-  situation = @rng.choice(possible.filter(wanted))
-    else @rng.choice(possible)
-    else panic("every trouble has situations")
+  require not situations.is_empty()
+
+  situation = situations[@rng.below(situations.size)]
   offender = if scene.offender == :man { @men.deal() } else { @women.deal() }
   Letter { writer, offender, scene, situation, wording: @first_wording + turn }
 }

@@ -1,9 +1,13 @@
+fn Post.any_request(edit self) -> Letter {
+  @request(all_situations()) else panic("no story is left")
+}
+
 test "Mrs. Abbott writes first, and a season's writers and scenes are all different" (seed: u64) {
   var post = Post.new(random.new(seed))
   var letters: List<Letter> = [post.first_letter()]
   expect letters[0].writer == "Mrs. Abbott" and letters[0].scene.subject == "the ladder"
 
-  for _ in 1..12 { letters.push(post.request(_ => true)) }
+  for _ in 1..12 { letters.push(post.any_request()) }
   writers = Set.of(letters.map(it => it.writer))
   expect writers.size == 12 and Set.of(letters.map(it => it.scene.subject)).size == 12
   for _ in 0..20 { expect not writers.has(post.stickler()) }
@@ -11,12 +15,21 @@ test "Mrs. Abbott writes first, and a season's writers and scenes are all differ
 
 test "a wanted situation is chosen whenever there is one" (seed: u64) {
   var post = Post.new(random.new(seed))
-  expect post.request(it => it.is_habit).situation.is_habit
+  expect post.request(all_situations().filter(it => it.is_habit))?.situation.is_habit == true
   expect not post.reader((_, it) => not it.is_public).situation.is_public
-  expect not post.request(_ => false).body().is_empty()
+  expect not post.reader((_, _) => false).body().is_empty()
+  expect post.request([]) is none
+}
+
+test "stories are passed over to find one that suits, and none is told twice" (seed: u64) {
+  var post = Post.new(random.new(seed))
+  wanted = Situation { trouble: :in_laws }
+  for _ in 0..6 { expect post.request([wanted])?.situation == wanted }
+  expect post.request([wanted]) is none
+  expect post.any_request().situation.trouble != :in_laws
 }
 
 test "letters in a row complain of different people" (seed: u64) {
   var post = Post.new(random.new(seed))
-  expect Set.of(List.filled_by(11, _ => post.request(_ => true).offender)).size == 11
+  expect Set.of(List.filled_by(11, _ => post.any_request().offender)).size == 11
 }
