@@ -1,3 +1,4 @@
+import ./phrasebook { facts_told }
 import ./scenes { all_scenes, ladder }
 import ./situation { all_situations }
 
@@ -26,6 +27,22 @@ test "no two situations get the same letter, and no blank is left unfilled" {
       }
 
       expect bodies.size == 32
+    }
+  }
+}
+
+test "every letter states its own six facts, and no others" {
+  // No list of sentences is longer than this, so these wordings reach them all.
+  wordings = [hard_times, good_times, favor_owed, nothing_owed, private, public]
+      .map(it => it.size)
+      .max()
+    else 0
+  for scene in all_scenes {
+    for situation in all_situations().filter(it => it.trouble == scene.trouble) {
+      for wording in 0..wordings {
+        body = Letter { writer: "Mr. Pruitt", offender: "Lee", scene, situation, wording }.body()
+        expect (body, facts_told(body)) == (body, situation.facts().map(fact => "{fact.tag}"))
+      }
     }
   }
 }

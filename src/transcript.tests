@@ -2,7 +2,7 @@
 // reader with a scrapbook would. This shares no logic with the archive, so keep it that way.
 import random
 import ./desk { Desk }
-import ./situation { Fact }
+import ./phrasebook { advice_words, clause_of, facts_told, tag_of }
 
 // A column as it was printed. `reason` is the tag of the fact that its ruling gives.
 data Cutting {
@@ -11,10 +11,14 @@ data Cutting {
   ruling: Text,
   advice: Text,
   reason: Text,
-  is_withdrawn: Bool = false,
+  is_withdrawn: Bool,
 }
 
+// This week's letter. Its tags are made out from its sentences.
+data Request { writer: Text, tags: List<Text>, text: Text }
+
 type Scrapbook {
+  requests: List<Request> = [],
   cuttings: List<Cutting> = [],
   exceptions: List<(Text, Text)> = [],  // A ruling, and the tag that it doesn't apply to.
   ignored: List<Text> = [],             // The rulings that were met with silence this week.
@@ -41,10 +45,28 @@ fn blocks_of(output: Str) -> List<Text> {
 fn read_cutting(block: Str) -> Cutting {
   ruling = between(block, "] ", ". ")
   (advice, some(clause)) = ruling.cut_text(", because ") else panic("no reason in {ruling}")
-  fact = Fact.all.first_where(it => it.clause == clause) else panic("what is {clause}?")
   writer = between(block, " To ", ", about")
-  Cutting { writer, tags: tags_in(block), ruling, advice: advice.lower_ascii(), reason: fact.tag }
+  Cutting {
+    writer,
+    tags: tags_in(block),
+    ruling,
+    advice: advice.lower_ascii(),
+    reason: tag_of(clause),
+    is_withdrawn: block.contains(" (withdrawn). To "),
+  }
 }
+
+fn read_request(block: Str) -> Request {
+  (body, some(writer)) = block.cut_text(" -- ") else panic("{block} isn't signed")
+  Request { writer, tags: facts_told(body), text: block }
+}
+
+// The numbered list of a case's details.
+fn menu(tags: [Text]) -> Text {
+  List.filled_by(tags.size, at => "{at + 1} {clause_of(tags[at])}").join(" ")
+}
+
+fn Scrapbook.asked(self) -> Request { @requests[@requests.size - 1] }
 
 fn Scrapbook.latest(self) -> Cutting { @cuttings[@cuttings.size - 1] }
 
@@ -89,11 +111,25 @@ fn Scrapbook.note_reply(edit self, quoted: Int, typed: Str, reception: Str) {
 }
 
 fn Scrapbook.read(edit self, block: Str) {
-  if block.starts_with("The Bugle goes to press.") {
+  if block.starts_with("Dear Neighbor,") {
+    expect @requests.size == @cuttings.size
+    @requests.push(read_request(block))
+  } else if block.starts_with("What do you advise") {
+    expect block
+      == "What do you advise {@asked().writer}? a Let it go b Have a quiet word c Put your foot down"
+  } else if block.starts_with("Which detail decided it?") {
+    expect block.ends_with("...\" {menu(@asked().tags)}")
+  } else if block.starts_with("What is the difference?") {
+    quoted = @quoted else panic("nobody complained")
+    expect block.contains(
+      "\"In {@asked().writer}'s case...\" {menu(@asked().tags)} w (withdraw No. {quoted + 1}) s"
+    )
+  } else if block.starts_with("The Bugle goes to press.") {
     expect position_in(block, ". To") == @cuttings.size
     @cuttings.push(read_cutting(block))
     @ignored.clear()
     expect @latest().tags.has(@latest().reason)
+    expect @latest().writer == @asked().writer and @latest().tags == @asked().tags
   } else if block.contains("every bit as true") {
     at = position_in(block, ",")
     earlier = @cuttings[at]
@@ -113,6 +149,36 @@ fn Scrapbook.read(edit self, block: Str) {
   }
 }
 
+// Types a line, and reads all that comes back.
+fn Scrapbook.enter(edit self, edit desk: Desk, typed: Str) {
+  output = desk.respond(typed)
+  expect output.lines().all(line => line.size <= 78)
+  blocks = blocks_of(output)
+  if @quoted is some(at) { @note_reply(at, typed, blocks[0]) }
+  for block in blocks { @read(block) }
+  if not desk.is_open() { @check_code(blocks) }
+}
+
+// Answers the week's letter in one line or in two, and checks that this is what's printed.
+fn Scrapbook.advise(edit self, edit desk: Desk, edit rng: random.Rng) {
+  (advice, reason) = (rng.below(3), rng.below(6))
+  key = Char(u8('a' + advice))
+  if rng.below(2) == 0 {
+    @enter(edit desk, "{key}{reason + 1}")
+  } else {
+    @enter(edit desk, "{key}")
+    @enter(edit desk, "{reason + 1}")
+  }
+
+  expect @latest().advice == advice_words[advice] and @latest().reason == @latest().tags[reason]
+}
+
+// An old letter and its column still read as they first did.
+fn Scrapbook.look_back(self, edit desk: Desk, at: Int) {
+  blocks = blocks_of(desk.respond("read {at + 1}"))
+  expect blocks[0] == @requests[at].text and read_cutting(blocks[1]) == @cuttings[at]
+}
+
 fn Scrapbook.check_code(self, blocks: [Text]) {
   articles = blocks.filter(block => block.starts_with("Article "))
   expect articles.sum(article => article.count("Except where")) == @exceptions.size
@@ -127,26 +193,17 @@ fn Scrapbook.check_code(self, blocks: [Text]) {
   }
 }
 
-fn clause_of(tag: Str) -> Str {
-  (Fact.all.first_where(it => it.tag == tag) else panic("what is {tag}?")).clause
-}
-
 fn audit(town: u64, seed: u64) -> Scrapbook {
   var desk = Desk.new(town), book = Scrapbook {}, rng = random.new(seed)
+  for block in blocks_of(desk.greeting()) { book.read(block) }
   while desk.is_open() {
-    quoted = book.quoted
-    typed: Text = if quoted is none {
-      "{Char(u8('a' + rng.below(3)))}{1 + rng.below(6)}"
+    if book.quoted is none {
+      book.advise(edit desk, edit rng)
     } else {
-      ["1", "2", "3", "4", "5", "6", "w", "s"][rng.below(8)]
+      book.enter(edit desk, ["1", "2", "3", "4", "5", "6", "w", "s"][rng.below(8)])
     }
 
-    output = desk.respond(typed)
-    expect output.lines().all(line => line.size <= 78)
-    blocks = blocks_of(output)
-    if quoted is some(at) { book.note_reply(at, typed, blocks[0]) }
-    for block in blocks { book.read(block) }
-    if not desk.is_open() { book.check_code(blocks) }
+    if desk.is_open() { book.look_back(edit desk, rng.below(book.cuttings.size)) }
   }
 
   book
