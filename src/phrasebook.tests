@@ -65,6 +65,89 @@ const letter_phrases = """
   town talk: the whole town, everyone has heard, talk of the town, all over town
   """
 
+// What a writer says that they did, and what came of it.
+pub data Story {
+  deeds: List<Text>,         // The advice that they acted on.
+  joys: List<Text> = [],     // The advice that they say worked.
+  regrets: List<Text> = [],  // The tags of the facts that they were blamed for overlooking.
+  is_disaster: Bool = false,
+}
+
+// Reads a letter with a result, once its wrapping has been undone.
+pub fn story_told(letter: Str) -> Story {
+  lead = if letter.contains(" without asking.") { ", so I " } else { "] I " }
+  (_, some(story)) = letter.cut_text(lead) else panic("nothing is done in {letter}")
+  Story {
+    deeds: meanings(deeds, story),
+    joys: meanings(joys, story),
+    regrets: meanings(regrets, story),
+    is_disaster: disasters.any(phrase => story.contains(phrase)),
+  }
+}
+
+const deeds = entries(deed_phrases)
+const joys = entries(joy_phrases)
+const regrets = entries(regret_phrases)
+
+const disasters: List<Text> = [
+  "Cancel my", "next county", "hen house", "my nephew", "change churches",
+]
+
+const deed_phrases = """
+  let it go: said nothing, admired the fern, was a meadow, nobody i know shall die, decided for
+  myself, fishing from the bank, went on driving, with a good grace, how the weather was, shoveled
+  the lot, sending postcards, the good chairs, learned to look, a second sofa, the fork as well,
+  best pickles, cotton in my ears, dressing in the closet
+
+  have a quiet word: over the fence, a meaning look, if i might borrow, might need the hat, had
+  found out yet, look at my boat, remarked to, suggested to, and coughed, with a bow on it, might
+  be pausing, longing to see, mentioned whose, as a friend, in the pantry, privately, might live
+  at, more justice
+
+  put your foot down: carried the ladder home, tipped the fern out, took the mower, lifted the hat
+  off, a bill at, left him there, drove past, locked the vestry, ordered the lobster, the whole of
+  the snow, played the accordion, put out the lights, stood there until, moved to the lawn, until
+  further notice, lawyer's letter, sent the child, returned the portrait
+  """
+
+const joy_phrases = """
+  let it go: right unasked, slept so well, blew over, minded less, my kindness, peace reigns,
+  right by itself
+
+  have a quiet word: turned pink, took the hint, meaning to bring it up, over coffee, then sherry,
+  own idea, to murmur at
+
+  put your foot down: been a lamb, never respected me, apology in writing, an inch taller, high
+  time, sulked for a day, did the trick
+  """
+
+const regret_phrases = """
+  first time: first offense, did it once, first slip, clean record, only the once
+
+  a habit: a habit wants, with his record, with her record, repeat offender, done it before, old
+  hand
+
+  no promise: what exactly, word never given, nothing had been promised, show me where i promised,
+  no promise
+
+  a promise: a promise made to me, two more promises, broken word, store by a promise, away with
+  one promise
+
+  hard times: when they are down, what with the year, hard luck, is going through, enough to bear
+
+  good times: so well off, so comfortable, doing that nicely, is not one, prospering
+
+  favor owed: the ingrate, has done for me, i am in his debt, i am in her debt, accounts of
+  favors, next time i need help
+
+  nothing owed: owe him nothing, owe her nothing, was never in, never done a thing for me, assume
+  i must owe, no debt
+
+  private: nobody knew, private matter, our secret, nobody had heard
+
+  town talk: whole town, everyone was waiting, public wrong, everybody looking
+  """
+
 // Each fact's tag, and how it's worded as a reason.
 const reasons: List<(Text, Text)> = [
   ("borrowing", "it is a matter of borrowing"),

@@ -1,5 +1,6 @@
+import ./phrasebook { Story, story_told }
 import ./samples { archive_of, column }
-import ./scenes { all_scenes }
+import ./scenes { Scene, all_scenes }
 import ./situation { Situation }
 
 const promised = Situation { trouble: :borrowing, was_promised: true }
@@ -49,4 +50,35 @@ test "five regrets about the same fact all read differently, whatever comes betw
   }
 
   expect endings.size == 5
+}
+
+// Returns the letter about this outcome, after the same outcome has been reported `turn` times.
+fn mail(scene: Scene, advice: Advice, outcome: Outcome, did_ask: Bool, turn: Size) -> Text {
+  letter = Letter { ..reader(Situation { trouble: scene.trouble }), scene }
+  archive = archive_of([column(promised, advice, :promise)])
+  report = Report { letter, did_ask, followed: 0, outcome }
+  result_letter(archive, report, List.filled(turn, outcome)).words().list().join(" ")
+}
+
+test "in every story, a writer does what was advised, and is glad if it went well" {
+  (scene, advice, did_ask) = (each(all_scenes), each(Advice.all), each(true, false))
+  for turn in 0..happy_endings(advice).size {
+    said = mail(scene, advice, :well, did_ask, turn)
+    expect said.contains(". It went well. [")
+    expect story_told(said) == Story { deeds: [advice.words], joys: [advice.words] }
+  }
+}
+
+test "every regret is about the fact that was overlooked, and says how bad it was" {
+  fact = each(Fact.all.filter(it => it.detail != :trouble))
+  scene = all_scenes[each(0, 1)]  // One is about a man, and the other about a woman.
+  for turn in 0..max(regrets(fact).size, disasters.size) {
+    told = Story { deeds: ["let it go"], regrets: [fact.tag] }
+    bad = mail(scene, :let_go, :badly(fact), true, turn)
+    expect bad.contains(". It went badly. [") and story_told(bad) == told
+
+    worse = mail(scene, :let_go, :terribly(fact), false, turn)
+    expect worse.contains(". It was a disaster. [")
+    expect story_told(worse) == Story { ..told, is_disaster: true }
+  }
 }

@@ -2,7 +2,7 @@
 // reader with a scrapbook would. This shares no logic with the archive, so keep it that way.
 import random
 import ./desk { Desk }
-import ./phrasebook { advice_words, clause_of, facts_told, tag_of }
+import ./phrasebook { advice_words, clause_of, facts_told, story_told, tag_of }
 
 // A column as it was printed. `reason` is the tag of the fact that its ruling gives.
 data Cutting {
@@ -22,7 +22,8 @@ type Scrapbook {
   cuttings: List<Cutting> = [],
   exceptions: List<(Text, Text)> = [],  // A ruling, and the tag that it doesn't apply to.
   ignored: List<Text> = [],             // The rulings that were met with silence this week.
-  quoted: Int? = none,                  // The cutting in the open complaint.
+  subscribers: Int = 300,
+  quoted: Int? = none,  // The cutting in the open complaint.
 }
 
 fn between(text: Str, start: Str, end: Str) -> Text {
@@ -68,6 +69,16 @@ fn menu(tags: [Text]) -> Text {
 
 fn Scrapbook.asked(self) -> Request { @requests[@requests.size - 1] }
 
+// Counts the subscribers that an item should win or lose, and checks that it says so.
+fn Scrapbook.tally(edit self, block: Str, gain: Int) {
+  @subscribers += gain
+  if gain == 0 {
+    expect not block.contains("subscribers)")
+  } else {
+    expect block.ends_with("({if gain > 0 { "+" } else { "" }}{gain} subscribers)")
+  }
+}
+
 fn Scrapbook.latest(self) -> Cutting { @cuttings[@cuttings.size - 1] }
 
 fn Scrapbook.is_good_for(self, cutting: Cutting, tags: [Text]) -> Bool {
@@ -96,22 +107,51 @@ fn Scrapbook.note_reply(edit self, quoted: Int, typed: Str, reception: Str) {
     for edit cutting in @cuttings {
       if cutting.ruling == earlier.ruling { cutting.is_withdrawn = true }
     }
+
+    expect reception.starts_with("You withdraw No. {quoted + 1},")
+    @tally(reception, -5)
   } else if typed == "s" {
     @ignored.push(earlier.ruling)
+    expect reception.starts_with("You say nothing.")
+    @tally(reception, -10)
   } else {
     tag = @latest().tags[(typed.to_int() else panic("not a detail")) - 1]
     differs = not earlier.tags.has(tag)
     expect reception.contains("that is a difference") == differs
     expect reception.contains("no difference at all") == not differs
-    if not differs { return }
+    @tally(reception, if differs { 0 } else { -5 })
+    if not differs {
+      expect reception.contains("'{tag}' for {earlier.writer} too")
+      return
+    }
+
+    expect reception.contains(
+      "where {clause_of(earlier.reason)}, {earlier.advice}, except where {clause_of(tag)}."
+    )
     @exceptions.push((earlier.ruling, tag))
   }
 
   @quoted = none
 }
 
+// The writer did as the column said, and the verdict, the story and the subscribers all agree.
+fn Scrapbook.note_result(edit self, block: Str, followed: Cutting) {
+  story = story_told(block)
+  expect story.deeds == [followed.advice]
+  if block.contains("It went well.") {
+    expect story.joys == [followed.advice] and story.regrets.is_empty() and not story.is_disaster
+    @tally(block, 10)
+  } else {
+    expect story.joys.is_empty() and story.regrets is [blamed] and tags_in(block).has(blamed)
+    expect block.contains(if story.is_disaster { "It was a disaster." } else { "It went badly." })
+    @tally(block, if story.is_disaster { -15 } else { -5 })
+  }
+}
+
 fn Scrapbook.read(edit self, block: Str) {
-  if block.starts_with("Dear Neighbor,") {
+  if block.starts_with("== WEEK") {
+    expect block.starts_with("== WEEK {@cuttings.size + 1} OF 12: {@subscribers} SUBSCRIBERS =")
+  } else if block.starts_with("Dear Neighbor,") {
     expect @requests.size == @cuttings.size
     @requests.push(read_request(block))
   } else if block.starts_with("What do you advise") {
@@ -128,6 +168,7 @@ fn Scrapbook.read(edit self, block: Str) {
     expect position_in(block, ". To") == @cuttings.size
     @cuttings.push(read_cutting(block))
     @ignored.clear()
+    @tally(block, 0)
     expect @latest().tags.has(@latest().reason)
     expect @latest().writer == @asked().writer and @latest().tags == @asked().tags
   } else if block.contains("every bit as true") {
@@ -141,11 +182,18 @@ fn Scrapbook.read(edit self, block: Str) {
     expect read_cutting(block) == @cuttings[@quoted else panic("nobody complained")]
   } else if block == "-- The mail --" {
     expect not @cuttings.any(cutting => @is_contradicted(cutting))
+  } else if block.contains("took your advice") {
+    expect block.starts_with("{@asked().writer} took") and tags_in(block) == @asked().tags
+    @note_result(block, @latest())
   } else if block.contains("without asking") {
     at = position_in(block, " without")
     scores = @cuttings.map(cutting => @score(cutting, tags_in(block)))
     expect scores[at] >= 4 and at == scores.find_last_where(score => score == scores.max())
     expect block.contains("You told {@cuttings[at].writer} \"{@cuttings[at].advice}")
+    reason = @cuttings[at].reason
+    expect block.contains(", because {clause_of(reason)}") == tags_in(block).has(reason)
+    expect facts_told(between(block, "] ", " You told")) == tags_in(block)[..1]
+    @note_result(block, @cuttings[at])
   }
 }
 
