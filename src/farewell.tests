@@ -1,4 +1,5 @@
 import ./game { Game }
+import ./phrasebook { detail_meant }
 
 fn flat(text: Str) -> Text { text.words().list().join(" ") }
 
@@ -15,9 +16,20 @@ test "a season that ends reveals what the town cares about" (seed: u64, ending: 
   expect page.contains("tide tables") == (ending == :dropped)
 }
 
+test "Mrs. Abbott names each of the town's three details, the chief one first" (town: Town) {
+  named = confession(town)
+    .split_text("whether ")
+    .list()[1..]
+    .map(rest => { detail_meant(rest.cut('.').0.cut_text(" and ").0) })
+
+  expect named == [Int(town.chief), Int(town.second), Int(town.third)]
+}
+
 test "the send-off depends on the subscribers" {
   expect send_off(:finished, 520).contains("calfskin")
   expect send_off(:finished, 515).contains("tea towel")
+  expect send_off(:finished, 420).contains("tea towel")
+  expect send_off(:finished, 415).contains("feed store")
   expect send_off(:finished, 300).contains("feed store")
   expect send_off(:finished, 295).contains("soft paper")
 }

@@ -175,3 +175,24 @@ pub fn tag_of(clause: Str) -> Text {
 
 // From the gentlest to the firmest.
 pub const advice_words: List<Text> = ["let it go", "have a quiet word", "put your foot down"]
+
+// For each detail, in order, its tags from the gentler to the firmer. The kind of trouble is
+// neither.
+pub const detail_tags: List<List<Text>> = [
+  ["borrowing", "taking turns", "in-laws"],
+  ["first time", "a habit"],
+  ["no promise", "a promise"],
+  ["hard times", "good times"],
+  ["favor owed", "nothing owed"],
+  ["private", "town talk"],
+]
+
+// The position of the detail that Mrs. Abbott means by "whether...".
+pub table detail_meant(question: Str) -> Int {
+  "it had happened before"       => 1
+  "a promise was made"           => 2
+  "they were having a hard time" => 3
+  "a favor was owed"             => 4
+  "everybody knew"               => 5
+  else                           => panic("what is {question}?")
+}

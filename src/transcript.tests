@@ -2,7 +2,9 @@
 // reader with a scrapbook would. This shares no logic with the archive, so keep it that way.
 import random
 import ./desk { Desk }
-import ./phrasebook { advice_words, clause_of, facts_told, story_told, tag_of }
+import ./phrasebook {
+  advice_words, clause_of, detail_meant, detail_tags, facts_told, story_told, tag_of,
+}
 
 // A column as it was printed. `reason` is the tag of the fact that its ruling gives.
 data Cutting {
@@ -17,7 +19,14 @@ data Cutting {
 // This week's letter. Its tags are made out from its sentences.
 data Request { writer: Text, tags: List<Text>, text: Text }
 
+// A letter with a result. `steps_off` is 0 if it went well, 1 if badly and 2 for a disaster.
+data Result { tags: List<Text>, advice: Text, steps_off: Int, blamed: Text? }
+
+// What Mrs. Abbott says that the town cares about, as positions among a case's tags.
+data Secret { chief: Int, second: Int, third: Int }
+
 type Scrapbook {
+  results: List<Result> = [],
   requests: List<Request> = [],
   cuttings: List<Cutting> = [],
   exceptions: List<(Text, Text)> = [],  // A ruling, and the tag that it doesn't apply to.
@@ -100,6 +109,12 @@ fn Scrapbook.score(self, cutting: Cutting, tags: [Text]) -> Int {
   tags.filter(tag => cutting.tags.has(tag)).sum(tag => if tag == cutting.reason { 4 } else { 1 })
 }
 
+// The cutting that a reader with these tags should follow.
+fn Scrapbook.closest(self, tags: [Text]) -> Int? {
+  scores = @cuttings.map(cutting => @score(cutting, tags))
+  scores.find_last_where(score => score >= 4 and score == scores.max())
+}
+
 // Works out what a typed reply should do, and checks that the town agrees.
 fn Scrapbook.note_reply(edit self, quoted: Int, typed: Str, reception: Str) {
   earlier = copy @cuttings[quoted]
@@ -146,6 +161,10 @@ fn Scrapbook.note_result(edit self, block: Str, followed: Cutting) {
     expect block.contains(if story.is_disaster { "It was a disaster." } else { "It went badly." })
     @tally(block, if story.is_disaster { -15 } else { -5 })
   }
+
+  steps_off = if story.is_disaster { 2 } else { story.regrets.size }
+  blamed = story.regrets.first()
+  @results.push(Result { tags: tags_in(block), advice: followed.advice, steps_off, blamed })
 }
 
 fn Scrapbook.read(edit self, block: Str) {
@@ -187,8 +206,7 @@ fn Scrapbook.read(edit self, block: Str) {
     @note_result(block, @latest())
   } else if block.contains("without asking") {
     at = position_in(block, " without")
-    scores = @cuttings.map(cutting => @score(cutting, tags_in(block)))
-    expect scores[at] >= 4 and at == scores.find_last_where(score => score == scores.max())
+    expect @closest(tags_in(block)) == at
     expect block.contains("You told {@cuttings[at].writer} \"{@cuttings[at].advice}")
     reason = @cuttings[at].reason
     expect block.contains(", because {clause_of(reason)}") == tags_in(block).has(reason)
@@ -204,7 +222,10 @@ fn Scrapbook.enter(edit self, edit desk: Desk, typed: Str) {
   blocks = blocks_of(output)
   if @quoted is some(at) { @note_reply(at, typed, blocks[0]) }
   for block in blocks { @read(block) }
-  if not desk.is_open() { @check_code(blocks) }
+  if not desk.is_open() {
+    @check_code(blocks)
+    @check_last_word(blocks)
+  }
 }
 
 // Answers the week's letter in one line or in two, and checks that this is what's printed.
@@ -241,6 +262,58 @@ fn Scrapbook.check_code(self, blocks: [Text]) {
   }
 }
 
+fn read_secret(block: Str) -> Secret {
+  Secret {
+    chief: detail_meant(between(block, "What matters here is whether ", ".")),
+    second: detail_meant(between(block, "After that, whether ", " and ")),
+    third: detail_meant(between(block, " and whether ", ".")),
+  }
+}
+
+// Returns the right advice's position in `advice_words`.
+fn Secret.firmness(self, tags: [Text]) -> Int {
+  total = [@chief, @chief, @second, @third].count(at => tags[at] == detail_tags[at][1])
+  [0, 0, 1, 2, 2][total]
+}
+
+// Once the secret is out, every result of the season has to make sense.
+fn Secret.check_result(self, result: Result) {
+  given = advice_words.find(result.advice) else panic("what is {result.advice}?")
+  shortfall = @firmness(result.tags) - given
+  expect result.steps_off == shortfall.abs()
+  if result.blamed is some(tag) {
+    side = if shortfall > 0 { 1 } else { 0 }
+    expect [@chief, @second, @third].any(at => detail_tags[at][side] == tag)
+  }
+}
+
+fn every_case() -> List<List<Text>> {
+  var cases: List<List<Text>> = [[]]
+  for tags in detail_tags {
+    cases = cases.flat_map(case => tags.map(tag => case + [tag]))
+  }
+
+  cases
+}
+
+fn Scrapbook.check_last_word(self, blocks: [Text]) {
+  [totals, confession, send_off] = blocks.last_items(3) else panic("the last page is short")
+  secret = read_secret(confession)
+  expect Set.of([secret.chief, secret.second, secret.third]).size == 3
+  for result in @results { secret.check_result(result) }
+
+  served = every_case().count(tags => {
+    @closest(tags) is some(at) and @cuttings[at].advice == advice_words[secret.firmness(tags)]
+  })
+
+  expect totals.starts_with(
+    "You leave the Bugle with {@subscribers} subscribers. Of the 96 troubles"
+  )
+  expect totals.ends_with("give the right advice for {served}.")
+  expect send_off.contains("tide tables") == (@subscribers < 200)
+  expect @subscribers < 200 or @cuttings.size == 12
+}
+
 fn audit(town: u64, seed: u64) -> Scrapbook {
   var desk = Desk.new(town), book = Scrapbook {}, rng = random.new(seed)
   for block in blocks_of(desk.greeting()) { book.read(block) }
@@ -266,4 +339,6 @@ test "the audit meets exceptions, withdrawals and whole seasons" {
   expect books.sum(book => book.exceptions.size) > 40
   expect books.any(book => book.cuttings.any(cutting => cutting.is_withdrawn))
   expect books.any(book => book.cuttings.size == 12)
+  expect books.any(book => book.subscribers < 200) and books.any(book => book.subscribers >= 200)
+  expect Set.of(books.flat_map(book => book.results.filter_map(it => it.blamed))).size == 10
 }
