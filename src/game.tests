@@ -75,6 +75,11 @@ test "the first column brings news from Mrs. Abbott and two readers" (seed: u64,
   expect game.paper.subscribers == 300 + events.sum(event => event.gain())
 }
 
+test "while every column stands, two readers write in each week" (seed: u64, reason: Detail) {
+  var game = Game.new(seed)
+  while game.stage is :advising(_) { expect game.advise(:quiet_word, reason).size == 4 }
+}
+
 test "a false distinction leaves the same complaint open, until the editor has had enough" {
   var game = Game.new(1), turn = 0
   while game.stage is :advising(_) {

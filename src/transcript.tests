@@ -13,11 +13,16 @@ data Cutting {
   ruling: Text,
   advice: Text,
   reason: Text,
+  maxim: Text,
   is_withdrawn: Bool,
 }
 
 // This week's letter. Its tags are made out from its sentences.
 data Request { writer: Text, tags: List<Text>, text: Text }
+
+// An accepted reply to a complaint that quoted `ruling` against the cutting at `week`.
+data Reply { ruling: Text, week: Int, said: Said }
+type Said = exception(tag: Text) | withdrawal | silence
 
 // A letter with a result. `steps_off` is 0 if it went well, 1 if badly and 2 for a disaster.
 data Result { tags: List<Text>, advice: Text, steps_off: Int, blamed: Text? }
@@ -27,6 +32,7 @@ data Secret { chief: Int, second: Int, third: Int }
 
 type Scrapbook {
   results: List<Result> = [],
+  replies: List<Reply> = [],
   requests: List<Request> = [],
   cuttings: List<Cutting> = [],
   exceptions: List<(Text, Text)> = [],  // A ruling, and the tag that it doesn't apply to.
@@ -62,6 +68,7 @@ fn read_cutting(block: Str) -> Cutting {
     ruling,
     advice: advice.lower_ascii(),
     reason: tag_of(clause),
+    maxim: block.cut_text("{ruling}. ").1 else panic("no maxim in {block}"),
     is_withdrawn: block.contains(" (withdrawn). To "),
   }
 }
@@ -118,17 +125,19 @@ fn Scrapbook.closest(self, tags: [Text]) -> Int? {
 // Works out what a typed reply should do, and checks that the town agrees.
 fn Scrapbook.note_reply(edit self, quoted: Int, typed: Str, reception: Str) {
   earlier = copy @cuttings[quoted]
-  if typed == "w" {
+  said: Said = if typed == "w" {
     for edit cutting in @cuttings {
       if cutting.ruling == earlier.ruling { cutting.is_withdrawn = true }
     }
 
     expect reception.starts_with("You withdraw No. {quoted + 1},")
     @tally(reception, -5)
+    :withdrawal
   } else if typed == "s" {
     @ignored.push(earlier.ruling)
     expect reception.starts_with("You say nothing.")
     @tally(reception, -10)
+    :silence
   } else {
     tag = @latest().tags[(typed.to_int() else panic("not a detail")) - 1]
     differs = not earlier.tags.has(tag)
@@ -144,8 +153,10 @@ fn Scrapbook.note_reply(edit self, quoted: Int, typed: Str, reception: Str) {
       "where {clause_of(earlier.reason)}, {earlier.advice}, except where {clause_of(tag)}."
     )
     @exceptions.push((earlier.ruling, tag))
+    :exception(tag)
   }
 
+  @replies.push(Reply { ruling: earlier.ruling, week: @cuttings.size - 1, said })
   @quoted = none
 }
 
@@ -196,6 +207,9 @@ fn Scrapbook.read(edit self, block: Str) {
     expect block.contains("You told {earlier.writer}, in No. {at + 1}, \"{earlier.ruling}.\"")
     expect block.contains("for {@latest().writer}, and yet now you say \"{@latest().advice}.\"")
     expect @is_contradicted(earlier)
+    rivals = @cuttings.filter(cutting => @is_contradicted(cutting))
+    expect rivals.map(it => it.tags.count(tag => @latest().tags.has(tag))).max()
+      == earlier.tags.count(tag => @latest().tags.has(tag))
     @quoted = at
   } else if block.starts_with("You are shown the clipping.") {
     expect read_cutting(block) == @cuttings[@quoted else panic("nobody complained")]
@@ -248,18 +262,41 @@ fn Scrapbook.look_back(self, edit desk: Desk, at: Int) {
   expect blocks[0] == @requests[at].text and read_cutting(blocks[1]) == @cuttings[at]
 }
 
-fn Scrapbook.check_code(self, blocks: [Text]) {
-  articles = blocks.filter(block => block.starts_with("Article "))
-  expect articles.sum(article => article.count("Except where")) == @exceptions.size
-  for at, cutting in @cuttings {
-    title = "Where {clause_of(cutting.reason)}, {cutting.advice}."
-    article = articles.first_where(it => it.contains(title)) else panic("no article says {title}")
-    mark = if cutting.is_withdrawn { ", withdrawn" } else { "" }
-    expect article.contains("{cutting.writer} (No. {at + 1}{mark})")
-    for (ruling, tag) in @exceptions {
-      if ruling == cutting.ruling { expect article.contains("Except where {clause_of(tag)}:") }
+fn Scrapbook.citation(self, at: Int) -> Text {
+  mark = if @cuttings[at].is_withdrawn { ", withdrawn" } else { "" }
+  "{@cuttings[at].writer} (No. {at + 1}{mark})"
+}
+
+// All that the code should say about a ruling, after its number.
+fn Scrapbook.article(self, ruling: Str) -> Text {
+  sources = List.filled_by(@cuttings.size, at => at).filter(at => @cuttings[at].ruling == ruling)
+  standing = sources.filter(at => not @cuttings[at].is_withdrawn)
+  first = @cuttings[sources[0]]
+  mark = if standing.is_empty() { " (repealed)" } else { "" }
+  var text = "{mark}. Where {clause_of(first.reason)}, {first.advice}. \"{first.maxim}\" "
+    + "So told to {sources.map(at => @citation(at)).join(", ")}."
+
+  for reply in @replies.filter(it => it.ruling == ruling) {
+    departure = "{@citation(reply.week)} was told \"{@cuttings[reply.week].advice}.\""
+    text += match reply.said {
+      :exception(tag) => {
+        contrary = standing.filter(at => @cuttings[at].tags.has(tag)).map(at => "No. {at + 1}")
+        but_see = if contrary.is_empty() { "" } else { " But see {contrary.join(", ")}." }
+        " - Except where {clause_of(tag)}: {departure}{but_see}"
+      }
+      :withdrawal => " - Taken back when {departure}"
+      :silence => " - Yet {departure} This has never been explained."
     }
   }
+
+  text
+}
+
+// The code has every column and every reply, and nothing else.
+fn Scrapbook.check_code(self, blocks: [Text]) {
+  rulings = Set.of(@cuttings.map(it => it.ruling)).keys()
+  expect blocks.filter(block => block.starts_with("Article "))
+    == List.filled_by(rulings.size, at => "Article {at + 1}{@article(rulings[at])}")
 }
 
 fn read_secret(block: Str) -> Secret {
@@ -338,6 +375,7 @@ test "the audit meets exceptions, withdrawals and whole seasons" {
   books = List.filled_by(40, seed => audit(u64(seed), u64(seed)))
   expect books.sum(book => book.exceptions.size) > 40
   expect books.any(book => book.cuttings.any(cutting => cutting.is_withdrawn))
+  expect books.any(book => book.replies.any(reply => reply.said == :silence))
   expect books.any(book => book.cuttings.size == 12)
   expect books.any(book => book.subscribers < 200) and books.any(book => book.subscribers >= 200)
   expect Set.of(books.flat_map(book => book.results.filter_map(it => it.blamed))).size == 10
