@@ -50,9 +50,11 @@ test "old columns can be read, and unprinted ones can't" {
   expect desk.respond("read {number}").starts_with("You haven't printed a No. {number}.")
 }
 
-test "resigning closes the desk and prints the code" {
+test "resigning closes the desk and prints the code, but not the town's secret" {
   var desk = accused()
-  expect desk.respond("quit").contains("Article 1.") and not desk.is_open()
+  page = desk.respond("quit")
+  expect page.contains("Article 1.") and not desk.is_open()
+  expect not page.contains("What matters here")
 }
 
 test "no line upsets the desk" (town: u64, lines: List<Text>) {

@@ -139,7 +139,8 @@ fn Scrapbook.note_reply(edit self, quoted: Int, typed: Str, reception: Str) {
     @tally(reception, -10)
     :silence
   } else {
-    tag = @latest().tags[(typed.to_int() else panic("not a detail")) - 1]
+    detail = (typed.to_int() else panic("not a detail")) - 1
+    tag = @latest().tags[detail]
     differs = not earlier.tags.has(tag)
     expect reception.contains("that is a difference") == differs
     expect reception.contains("no difference at all") == not differs
@@ -149,6 +150,7 @@ fn Scrapbook.note_reply(edit self, quoted: Int, typed: Str, reception: Str) {
       return
     }
 
+    expect reception.contains("\"{earlier.tags[detail]}\" then, \"{tag}\" now.")
     expect reception.contains(
       "where {clause_of(earlier.reason)}, {earlier.advice}, except where {clause_of(tag)}."
     )
@@ -250,16 +252,19 @@ fn Scrapbook.advise(edit self, edit desk: Desk, edit rng: random.Rng) {
     @enter(edit desk, "{key}{reason + 1}")
   } else {
     @enter(edit desk, "{key}")
+    expect desk.respond("look").lower_ascii().contains("\"{advice_words[advice]}, because...\"")
     @enter(edit desk, "{reason + 1}")
   }
 
   expect @latest().advice == advice_words[advice] and @latest().reason == @latest().tags[reason]
 }
 
-// An old letter and its column still read as they first did.
+// An old letter, and all of the columns, still read as they first did.
 fn Scrapbook.look_back(self, edit desk: Desk, at: Int) {
   blocks = blocks_of(desk.respond("read {at + 1}"))
   expect blocks[0] == @requests[at].text and read_cutting(blocks[1]) == @cuttings[at]
+  columns = blocks_of(desk.respond("columns")).filter(block => block.starts_with("No. "))
+  expect columns.map(block => read_cutting(block)) == @cuttings
 }
 
 fn Scrapbook.citation(self, at: Int) -> Text {
