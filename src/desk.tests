@@ -54,7 +54,7 @@ test "resigning closes the desk and prints the code, but not the town's secret" 
   var desk = accused()
   page = desk.respond("quit")
   expect page.contains("Article 1.") and not desk.is_open()
-  expect not page.contains("What matters here")
+  expect not page.words().list().join(" ").contains("What matters here")
 }
 
 test "no line upsets the desk" (town: u64, lines: List<Text>) {
