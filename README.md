@@ -27,21 +27,45 @@ Answer a complaint with `1` to `6`, `w` to withdraw or `s` for silence. `code`, 
 
 ## What's proved
 
+These hold of the game's data, for every town and every move. The proofs stop short of the printed
+words, and they don't rule out a crash.
+
+- The column that's printed is this week's letter, with the advice and the reason given. No move and
+  no typed line changes or removes a column or a reply.
 - An accusation cites an earlier column whose advice was different and whose stated reason is also
   true of the new letter.
-- The next letter doesn't come while a departure from an old column is unanswered. Only a reply
-  about that column's rule can excuse one, and a reply that's accepted ends its complaint.
-- A distinction is accepted if the two cases differ in that detail, and never otherwise. No
-  exception takes a column's advice away from the case that it was written for.
-- A reader who doesn't ask follows a column that's already published and not withdrawn, and no
-  column that they could follow is closer. If their very case has been answered, and the answer not
-  withdrawn, they follow a column about that case.
-- The archive only adds columns and replies, and never changes one.
-- A bad result is blamed on a fact that's true of the case, and that points toward better advice.
+- Every such column has to be answered for before the mail or the next letter comes. There are just
+  three excuses: it was withdrawn, an exception to it covers the new case, or its rule was met with
+  silence this same week. A reply that's accepted ends its complaint.
+- A distinction is judged on the detail that was named. It's accepted if the two cases differ in
+  that detail, and never otherwise. After a false one the same person asks again, unless its cost
+  ends the season. No exception takes a column's advice away from the case that it was written for.
+- A reader who doesn't ask follows a column that's already published, not withdrawn and not excepted
+  for them. It has the most points by the scoring in NOTES.md, and is the newest in a tie. If their
+  very case has been answered, and the answer not withdrawn, they follow a column about that case.
+- A result is what the followed column's advice comes to in that person's case, by the town's rule,
+  which never changes. A bad one is blamed on a fact that's true of the case, that the town cares
+  about, and that points toward better advice.
+- Subscribers start at 300, and change by just the amounts in NOTES.md. The column is dropped exactly
+  when a move leaves them below 200, and otherwise a season that's played out has twelve weeks.
+- No letter repeats a situation that has been answered.
+
+## What's checked as it runs
+
+- A town cares about three different details, and a letter's story is about its kind of trouble.
+- There's a story and a new situation left for each week.
 
 ## What's only tested
 
-- The printed words: that quotations are exact, that a letter tells its situation, and that the code
-  of manners has every column and exception. Random seasons are audited from their text alone.
-- How closeness is scored, and which other columns a withdrawal or an exception reaches.
-- Reading commands, the subscriber counts, and that good judgment beats guessing.
+- That a sentence means what it should. src/phrasebook.tests files the telling words of each one by
+  hand, apart from the game's tables. Every letter, and every action, happy ending and regret in the
+  mail, is read with it, so a new sentence needs an entry there. It looks for phrases, and can miss a
+  rewording that keeps one. Nothing checks that a maxim suits its rule.
+- The rest of the printed words. Random seasons are audited from their text alone: that what's
+  printed is what was typed, and that the menus, quotations, mail, subscriber counts, code of manners
+  and last page all agree with it.
+- That every second letter is a hard case, that no story is asked about twice, and that two readers
+  write in each week while no column is withdrawn or limited.
+- That the most similar case is quoted first. The search for it is proved, but not the game's use of
+  the answer.
+- Reading commands, and that good judgment beats guessing.
