@@ -46,8 +46,9 @@ words, and they don't rule out a crash.
 - A result is what the followed column's advice comes to in that person's case, by the town's rule,
   which never changes. A bad one is blamed on a fact that's true of the case, that the town cares
   about, and that points toward better advice.
-- Subscribers start at 300, and change by just the amounts in NOTES.md. The column is dropped exactly
-  when a move leaves them below 200, and otherwise a season that's played out has twelve weeks.
+- Subscribers start at 300, and change by just the amounts in NOTES.md. The column is dropped
+  exactly when a move leaves them below 200, and otherwise a season that's played out has twelve
+  weeks.
 - No letter repeats a situation that has been answered.
 
 ## What's checked as it runs
@@ -59,11 +60,11 @@ words, and they don't rule out a crash.
 
 - That a sentence means what it should. src/phrasebook.tests files the telling words of each one by
   hand, apart from the game's tables. Every letter, and every action, happy ending and regret in the
-  mail, is read with it, so a new sentence needs an entry there. It looks for phrases, and can miss a
-  rewording that keeps one. Nothing checks that a maxim suits its rule.
+  mail, is read with it, so a new sentence needs an entry there. It looks for phrases, and can miss
+  a rewording that keeps one. Nothing checks that a maxim suits its rule.
 - The rest of the printed words. Random seasons are audited from their text alone: that what's
-  printed is what was typed, and that the menus, quotations, mail, subscriber counts, code of manners
-  and last page all agree with it.
+  printed is what was typed, and that the menus, quotations, mail, subscriber counts, code of
+  manners and last page all agree with it.
 - That every second letter is a hard case, that no story is asked about twice, and that two readers
   write in each week while no column is withdrawn or limited.
 - That the most similar case is quoted first. The search for it is proved, but not the game's use of

@@ -187,8 +187,8 @@ fn Scrapbook.read(edit self, block: Str) {
     expect @requests.size == @cuttings.size
     @requests.push(read_request(block))
   } else if block.starts_with("What do you advise") {
-    expect block
-      == "What do you advise {@asked().writer}? a Let it go b Have a quiet word c Put your foot down"
+    choices = "a Let it go b Have a quiet word c Put your foot down"
+    expect block == "What do you advise {@asked().writer}? {choices}"
   } else if block.starts_with("Which detail decided it?") {
     expect block.ends_with("...\" {menu(@asked().tags)}")
   } else if block.starts_with("What is the difference?") {
