@@ -64,3 +64,5 @@ test "anything else means nothing" {
   expect parse(each("d", "0", "7", "a7", "ab", "3a", "read", "read x", "cod", "é")) is none
   expect parse("read 99999999999999999999") is none
 }
+
+test "asking for two columns doesn't ask for a third" { expect parse("read 1 2") is none }
