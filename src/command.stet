@@ -66,3 +66,15 @@ test "anything else means nothing" {
 }
 
 test "asking for two columns doesn't ask for a third" { expect parse("read 1 2") is none }
+
+test "a number is only ever one that was typed" (numbers: List<u8>) {
+  (word, gap) = (each("", "b", "read"), each(" ", "\t "))
+  understood: Int? = match parse(word + gap + numbers.map(it => "{it}").join(gap)) {
+    some(:read(number)) => number
+    some(:detail(detail)) | some(:advice_and_detail(_, detail)) => Int(detail) + 1
+    else => none
+  }
+
+  is_meaningful = numbers is [number] and (word == "read" or 1 <= number <= 6)
+  expect understood == if is_meaningful { Int(numbers[0]) } else { none }
+}
