@@ -23,9 +23,12 @@ pub table advice_key(advice: Advice) -> Str {
 
 pub fn detail_key(detail: Detail) -> Text { "{Int(detail) + 1}" }
 
-// Case and spaces don't matter, so "B 3" and "b3" are the same.
+// Case doesn't matter, and nor do spaces outside a number, so "B 3" and "b3" are the same.
 pub fn parse(line: Str) -> Command? {
-  typed = line.lower_ascii().words().list().join("")
+  lower = line.trim().lower_ascii()
+  if lower.strip_prefix("read") is some(number) { return :read(try number.trim().to_int()) }
+
+  typed = lower.words().list().join("")
   match typed {
     "w" | "withdraw" => :withdraw
     "s" | "silence" => :keep_silent
@@ -34,11 +37,7 @@ pub fn parse(line: Str) -> Command? {
     "" | "look" => :look
     "help" | "?" => :help
     "quit" => :quit
-    else => if typed.strip_prefix("read") is some(digits) {
-      :read(try digits.to_int())
-    } else {
-      parse_choice(typed)
-    }
+    else => parse_choice(typed)
   }
 }
 
