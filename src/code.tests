@@ -58,3 +58,16 @@ test "silence is recorded too" {
   archive.keep_silent(0)
   expect flat_code(archive).contains("\"let it go.\" This has never been explained.")
 }
+
+test "a departure that was explained to one accuser isn't called unexplained" {
+  also_hard_up = column(Situation { ..hard_up, is_habit: true }, :foot_down, :promise)
+  var archive = archive_of([column(promised, :foot_down, :promise), also_hard_up])
+  archive.publish(column(hard_up, :let_go, :hardship))
+  expect archive.distinguish(0, :hardship)
+  archive.keep_silent(1)
+  expect flat_code(archive).contains(
+    "- Except where they are having a hard time: Mrs. Abbott (No. 3) was told \"let it go.\" "
+      + "But see No. 2. - Yet Mrs. Abbott (No. 3) was told \"let it go.\" "
+      + "No difference from No. 2 was shown."
+  )
+}
