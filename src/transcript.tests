@@ -20,8 +20,9 @@ data Cutting {
 // This week's letter. Its tags are made out from its sentences.
 data Request { writer: Text, tags: List<Text>, text: Text }
 
-// An accepted reply to a complaint that quoted `ruling` against the cutting at `week`.
-data Reply { ruling: Text, week: Int, said: Said }
+// An accepted reply to a complaint that quoted `ruling`, from the cutting at `quoted`, against the
+// one at `week`.
+data Reply { ruling: Text, quoted: Int, week: Int, said: Said }
 type Said = exception(tag: Text) | withdrawal | silence
 
 // A letter with a result. `steps_off` is 0 if it went well, 1 if badly and 2 for a disaster.
@@ -158,7 +159,7 @@ fn Scrapbook.note_reply(edit self, quoted: Int, typed: Str, reception: Str) {
     :exception(tag)
   }
 
-  @replies.push(Reply { ruling: earlier.ruling, week: @cuttings.size - 1, said })
+  @replies.push(Reply { ruling: earlier.ruling, quoted, week: @cuttings.size - 1, said })
   @quoted = none
 }
 
@@ -239,6 +240,7 @@ fn Scrapbook.enter(edit self, edit desk: Desk, typed: Str) {
   if @quoted is some(at) { @note_reply(at, typed, blocks[0]) }
   for block in blocks { @read(block) }
   if not desk.is_open() {
+    @check_reproaches(blocks)
     @check_code(blocks)
     @check_last_word(blocks)
   }
@@ -302,6 +304,25 @@ fn Scrapbook.check_code(self, blocks: [Text]) {
   rulings = Set.of(@cuttings.map(it => it.ruling)).keys()
   expect blocks.filter(block => block.starts_with("Article "))
     == List.filled_by(rulings.size, at => "Article {at + 1}{@article(rulings[at])}")
+}
+
+// The code only calls a departure unexplained where the player left that very pair of columns so.
+fn Scrapbook.check_reproaches(self, blocks: [Text]) {
+  for article in blocks.filter(block => block.starts_with("Article ")) {
+    for note in article.split_text(" - ").filter(it => it.starts_with("Yet ")) {
+      ruling = between(article, ". Where ", ". ")
+      week = position_in(note.replace(", withdrawn", ""), ")")
+      reproach = note.cut_text(".\" ").1 else panic("no reproach in {note}")
+      concerned = @replies.filter(reply => {
+        earlier = @cuttings[reply.quoted]
+        reply.week == week
+          and ruling == "{clause_of(earlier.reason)}, {earlier.advice}"
+          and (not reproach.contains("No. ") or position_in(reproach, " ") == reply.quoted)
+      })
+
+      expect concerned.map(reply => reply.said) == [:silence]
+    }
+  }
 }
 
 fn read_secret(block: Str) -> Secret {
