@@ -56,6 +56,6 @@ fn note(archive: Archive, reply: Reply, standing: [Size]) -> Text {
       "Except where {fact.clause}: {departure}{but_see}"
     }
     :withdrawal => "Taken back when {departure}"
-    :silence => "Yet {departure} This has never been explained."
+    :silence => "Yet {departure} No difference from {number(reply.cited)} was shown."
   }
 }

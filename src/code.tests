@@ -56,7 +56,7 @@ test "a withdrawn rule stays in the code, repealed until it's stated again" {
 test "silence is recorded too" {
   var archive = challenged()
   archive.keep_silent(0)
-  expect flat_code(archive).contains("\"let it go.\" This has never been explained.")
+  expect flat_code(archive).contains("\"let it go.\" No difference from No. 1 was shown.")
 }
 
 test "a departure that was explained to one accuser isn't called unexplained" {

@@ -292,7 +292,7 @@ fn Scrapbook.article(self, ruling: Str) -> Text {
         " - Except where {clause_of(tag)}: {departure}{but_see}"
       }
       :withdrawal => " - Taken back when {departure}"
-      :silence => " - Yet {departure} This has never been explained."
+      :silence => " - Yet {departure} No difference from No. {reply.quoted + 1} was shown."
     }
   }
 
