@@ -63,3 +63,9 @@ test "no line upsets the desk" (town: u64, lines: List<Text>) {
     if desk.is_open() { expect desk.respond(line).ends_with("\n") }
   }
 }
+
+test "whoever shares a bedroom under a mother-in-law's portrait isn't a Miss" {
+  var desk = accused()
+  week = desk.respond("3").cut_text("WEEK 3").1 else panic("the week didn't end")
+  expect week.contains("My mother-in-law") and not week.contains("-- Miss ")
+}

@@ -66,3 +66,23 @@ test "the opposite facts get the opposite sentences" {
     ].join(" ")
   )
 }
+
+// Every letter that can be written about one story.
+fn letters_about(subject: Str) -> List<Letter> {
+  scene = all_scenes.first_where(it => it.subject == subject) else panic("no story of {subject}")
+  all_situations().filter(it => it.trouble == scene.trouble).flat_map(situation => {
+    List.filled_by(7, wording => {
+      Letter { writer: "Mr. Pruitt", offender: "Lee", scene, situation, wording }
+    })
+  })
+}
+
+test "nobody rides to work while out of it, or travels while on the sofa" {
+  (subject, denial) = each(
+    ("the driving", "out of work"),
+    ("the sofa", "back from the lakes"),
+    ("the bridge night", "the two of us"),
+  )
+
+  expect not letters_about(subject).any(letter => letter.body().contains(denial))
+}

@@ -82,3 +82,10 @@ test "every regret is about the fact that was overlooked, and says how bad it wa
     expect story_told(worse) == Story { ..told, is_disaster: true }
   }
 }
+
+test "someone who had a quiet word isn't blamed for holding their tongue" {
+  for turn in 0..regrets(:nothing_owed).size {
+    said = mail(all_scenes[0], :quiet_word, :badly(:nothing_owed), true, turn)
+    expect not said.contains("hold my tongue")
+  }
+}
