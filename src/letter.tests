@@ -1,5 +1,5 @@
-import ./phrasebook { facts_told }
-import ./scenes { all_scenes, ladder }
+import ./phrasebook { contradictions, facts_told }
+import ./scenes { Scene, all_scenes, ladder }
 import ./situation { all_situations }
 
 test "a letter tells its situation" {
@@ -31,19 +31,34 @@ test "no two situations get the same letter, and no blank is left unfilled" {
   }
 }
 
-test "every letter states its own six facts, and no others" {
+// Every letter that can be written about a story.
+fn all_letters(scene: Scene) -> List<Letter> {
   // No list of sentences is longer than this, so these wordings reach them all.
-  wordings = [hard_times, good_times, favor_owed, nothing_owed, private, public]
-      .map(it => it.size)
-      .max()
-    else 0
-  for scene in all_scenes {
-    for situation in all_situations().filter(it => it.trouble == scene.trouble) {
-      for wording in 0..wordings {
-        body = Letter { writer: "Mr. Pruitt", offender: "Lee", scene, situation, wording }.body()
-        expect (body, facts_told(body)) == (body, situation.facts().map(fact => "{fact.tag}"))
-      }
-    }
+  lists = [hard_times, good_times, favor_owed, nothing_owed, private, public]
+  wordings = lists.map(it => it.size).max() else 0
+  all_situations().filter(it => it.trouble == scene.trouble).flat_map(situation => {
+    List.filled_by(wordings, wording => {
+      Letter { writer: "Mr. Pruitt", offender: "Lee", scene, situation, wording }
+    })
+  })
+}
+
+test "every letter states its own six facts, and no others" {
+  for letter in all_letters(each(all_scenes)) {
+    body = letter.body()
+    expect (body, facts_told(body)) == (body, letter.situation.facts().map(fact => "{fact.tag}"))
+  }
+}
+
+test "no letter contradicts itself, or changes its mind between he and she" {
+  for letter in all_letters(each(all_scenes)) {
+    body = letter.body()
+    expect (body, contradictions(body)) == (body, [])
+
+    words = body.lower_ascii().words().map(word => "{word.trim_chars(ascii_set(".,"))}")
+    is_of_a_man = ["he", "him", "his"].any(it => words.has(it))
+    is_of_a_woman = ["she", "her"].any(it => words.has(it))
+    expect (body, is_of_a_man) == (body, not is_of_a_woman)
   }
 }
 
@@ -67,16 +82,6 @@ test "the opposite facts get the opposite sentences" {
   )
 }
 
-// Every letter that can be written about one story.
-fn letters_about(subject: Str) -> List<Letter> {
-  scene = all_scenes.first_where(it => it.subject == subject) else panic("no story of {subject}")
-  all_situations().filter(it => it.trouble == scene.trouble).flat_map(situation => {
-    List.filled_by(7, wording => {
-      Letter { writer: "Mr. Pruitt", offender: "Lee", scene, situation, wording }
-    })
-  })
-}
-
 test "nobody rides to work while out of it, or travels while on the sofa" {
   (subject, denial) = each(
     ("the driving", "out of work"),
@@ -84,5 +89,6 @@ test "nobody rides to work while out of it, or travels while on the sofa" {
     ("the bridge night", "the two of us"),
   )
 
-  expect not letters_about(subject).any(letter => letter.body().contains(denial))
+  scene = all_scenes.first_where(it => it.subject == subject) else panic("no story of {subject}")
+  expect not all_letters(scene).any(letter => letter.body().contains(denial))
 }

@@ -65,6 +65,41 @@ const letter_phrases = """
   town talk: the whole town, everyone has heard, talk of the town, all over town
   """
 
+// The circumstances on which a text takes both sides. It's empty if all of the text can be so.
+pub fn contradictions(text: Str) -> List<Text> {
+  assumed = meanings(circumstances, text)
+  assumed.filter(it => assumed.has("not {it}"))
+}
+
+const circumstances = entries(circumstance_phrases)
+
+// What sentences take for granted, apart from their own facts.
+const circumstance_phrases = """
+  in work: the cannery
+
+  not in work: out of work, laid off, lost his job, lost her job
+
+  at home all along: still on the sofa, since monday
+
+  not at home all along: just back from, been away
+
+  in company: bridge four, our five-year-old, our bedroom, my own table, passing off
+
+  not in company: the two of us
+
+  winter: snow
+
+  not winter: tomatoes, with a tan
+
+  married: mother-in-law, father-in-law
+
+  not married: -- miss
+
+  spoke up: over the fence, remarked to, suggested to, as a friend, in the pantry, privately
+
+  not spoke up: hold my tongue, held my tongue
+  """
+
 // What a writer says that they did, and what came of it.
 pub data Story {
   deeds: List<Text>,         // The advice that they acted on.

@@ -1,3 +1,5 @@
+import ./phrasebook { contradictions }
+
 fn Post.any_request(edit self) -> Letter {
   @request(all_situations()) else panic("no story is left")
 }
@@ -32,4 +34,13 @@ test "stories are passed over to find one that suits, and none is told twice" (s
 test "letters in a row complain of different people" (seed: u64) {
   var post = Post.new(random.new(seed))
   expect Set.of(List.filled_by(11, _ => post.any_request().offender)).size == 11
+}
+
+test "anyone in town can sign any story" {
+  for scene in all_scenes {
+    for writer in townspeople {
+      signed = "{scene.opening} -- {writer}"
+      expect (signed, contradictions(signed)) == (signed, [])
+    }
+  }
 }

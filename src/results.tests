@@ -1,4 +1,4 @@
-import ./phrasebook { Story, story_told }
+import ./phrasebook { Story, contradictions, story_told }
 import ./samples { archive_of, column }
 import ./scenes { Scene, all_scenes }
 import ./situation { Situation }
@@ -87,5 +87,15 @@ test "someone who had a quiet word isn't blamed for holding their tongue" {
   for turn in 0..regrets(:nothing_owed).size {
     said = mail(all_scenes[0], :quiet_word, :badly(:nothing_owed), true, turn)
     expect not said.contains("hold my tongue")
+  }
+}
+
+test "no regret contradicts the story, or what the writer did" {
+  (scene, advice) = (each(all_scenes), each(Advice.all))
+  for fact in Fact.all.filter(it => it.detail != :trouble) {
+    for turn in 0..max(regrets(fact).size, disasters.size) {
+      said = mail(scene, advice, :terribly(fact), false, turn)
+      expect (said, contradictions(said)) == (said, [])
+    }
   }
 }
