@@ -12,8 +12,9 @@ pub data Letter {
   wording: Size = 0,
 } where situation.trouble == scene.trouble
 
+// These sentences go into every story, so they mustn't say where anyone is or what season it is.
 const hard_times: List<Text> = [
-  "I should say that <he> has been out of work since the spring.",
+  "I should say that <he> has been short of money since the spring.",
   "It has been a bad year for <him>, what with the hip.",
   "Things are hard for <him> just now. The bank has been writing.",
   "<He> has not been the same since <his> old dog died.",
@@ -26,8 +27,8 @@ const good_times: List<Text> = [
   "Life is treating <him> well. <He> has just won a ham.",
   "<He> wants for nothing, having come into an aunt's money.",
   "<He> has never been better off, and has taken to whistling.",
-  "<He> is thriving, and is just back from the lakes with a tan.",
-  "Fortune smiles on <him>. Even <his> tomatoes are early.",
+  "<He> is thriving, and has ordered a second television.",
+  "Fortune smiles on <him>. Even <his> toast lands butter side up.",
 ]
 
 const favor_owed: List<Text> = [
@@ -47,7 +48,7 @@ const nothing_owed: List<Text> = [
 
 const private: List<Text> = [
   "Nobody else knows, so please be discreet in your newspaper.",
-  "So far it has gone no further than the two of us.",
+  "So far it has gone no further than those concerned.",
   "I have not told a soul, unless you count the cat.",
   "The town has not got wind of it yet.",
   "No one else has noticed, which I almost resent.",

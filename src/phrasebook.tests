@@ -48,7 +48,7 @@ const letter_phrases = """
   a promise: he promised, had promised, his word, solemn word, swore, vowed, shook hands, this one
   was on him
 
-  hard times: out of work, a bad year, things are hard, dog died, wretched time
+  hard times: short of money, a bad year, things are hard, dog died, wretched time
 
   good times: very nicely, rude health, won a ham, wants for nothing, never been better off,
   thriving, fortune smiles

@@ -4,12 +4,14 @@ import ./letter { Letter }
 import ./scenes { Scene, all_scenes, ladder }
 import ./situation { Situation, all_situations }
 
+// Any of them may be dealt a mother-in-law, so there's no Miss.
 const townspeople: List<Text> = [
-  "Mr. Pruitt", "Miss Lovejoy", "Mrs. Gantry", "Dr. Oakes", "Mr. Tibbs", "Mrs. Okafor",
-  "Miss Crane", "Mr. Lindqvist", "Mrs. Bellweather", "Deacon Marsh", "Mrs. Kowalski", "Mr. Fenn",
-  "Miss Ames", "Mrs. Delgado", "Mr. Huckaby", "Nurse Whitlock", "Mrs. Yoder", "Mr. Sato",
-  "Miss Purdy", "Judge Bascombe", "Mrs. Quill", "Mr. Novak", "Mrs. Treadway", "Coach Dill",
-  "Miss Haverty", "Mr. Ostrander", "Mrs. Lum", "Major Peavey", "Mrs. Finch", "Mr. Baptiste",
+  "Mr. Pruitt", "Captain Lovejoy", "Mrs. Gantry", "Dr. Oakes", "Mr. Tibbs", "Mrs. Okafor",
+  "Professor Crane", "Mr. Lindqvist", "Mrs. Bellweather", "Deacon Marsh", "Mrs. Kowalski",
+  "Mr. Fenn", "Mrs. Ames", "Mrs. Delgado", "Mr. Huckaby", "Nurse Whitlock", "Mrs. Yoder",
+  "Mr. Sato", "Mrs. Purdy", "Judge Bascombe", "Mrs. Quill", "Mr. Novak", "Mrs. Treadway",
+  "Coach Dill", "Mrs. Haverty", "Mr. Ostrander", "Mrs. Lum", "Major Peavey", "Mrs. Finch",
+  "Mr. Baptiste",
 ]
 
 const mens_names: List<Text> = [

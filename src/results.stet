@@ -96,7 +96,7 @@ fn regrets(fact: Fact) -> List<Text> {
       "I was never in <his> debt, but <he> now behaves as though I were.",
       "My friends ask why I tiptoe around someone who has never done a thing for me.",
       "People assume I must owe <him> something, and are guessing what.",
-      "With no debt to hold my tongue, they say, I had no excuse for holding it.",
+      "With no debt to tie my hands, they say, I had no excuse for going so easy.",
     ]
     :private => [
       "Nobody knew a thing until I made a fuss, and it is the fuss they object to.",
