@@ -36,5 +36,6 @@
   so far get wrong or don't reach, unless no story that's left has such a case.
 - The paper starts with 300 subscribers. The right advice wins 10, advice that's one step off loses
   5, and the opposite advice loses 15. A false distinction or a withdrawal loses 5, and silence 10.
-  Below 200, the column is dropped.
+  Below 200, the column is dropped. The editor looks after each reply, and after the whole of a
+  week's mail, so a good letter can make up for a bad one, but not for a reply.
 - The end of the input resigns, like `quit`. That prints the code, but not what the town cares about.

@@ -47,8 +47,8 @@ words, and they don't rule out a crash.
   which never changes. A bad one is blamed on a fact that's true of the case, that the town cares
   about, and that points toward better advice.
 - Subscribers start at 300, and change by just the amounts in NOTES.md. The column is dropped
-  exactly when a move leaves them below 200, and otherwise a season that's played out has twelve
-  weeks.
+  exactly when a reply or a week's mail leaves them below 200, and otherwise a season that's played
+  out has twelve weeks.
 - No letter repeats a situation that has been answered.
 
 ## What's checked as it runs

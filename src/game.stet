@@ -208,6 +208,11 @@ pub fn Game.answer(edit self, answer: Answer) -> List<Event> {
     result.size == 1 and (@stage == old @stage or @stage == :over(:dropped))
   }
 
+  // A reply that takes the paper below 200 ends the season before the mail can make up for it.
+  claim if result.first() is some(move) and (old @paper).subscribers + worth(move) < 200 {
+    result.size == 1 and @stage == :over(:dropped)
+  }
+
   claim every event in result { is_founded(event, @paper.archive, @paper.town) }
   claim has_mail_when_due(result, @stage, @paper.archive)
   claim @paper.subscribers == (old @paper).subscribers + result.sum(worth)
@@ -248,6 +253,7 @@ fn Paper.go_on(edit self, move: Event) -> (List<Event>, Stage) {
   claim is_fitting(result.1, @archive)
   claim if result.1 is :advising(letter) { is_new(letter, @archive) }
   claim has_mail_when_due(result.0, result.1, @archive)
+  claim if old @subscribers + worth(move) < 200 { result.0.size == 1 }
   claim if @archive.columns.size <= 12 { is_on_schedule(result.1, self) }
   claim @subscribers == old @subscribers + result.0.sum(worth)
   claim every event in result.0 { is_founded(event, @archive, @town) }
