@@ -22,7 +22,8 @@
 - Readers pass over a column that's withdrawn, or that has an exception covering them.
 - Each week the writer and two readers report, after that week's complaints are settled. A reader
   who finds nothing to follow doesn't write.
-- Complaints come one at a time, beginning with the old case that's most like the new one.
+- Complaints come one at a time, beginning with the old case that's most like the new one, and with
+  the oldest in a tie.
 - A reply is about a rule, which is a reason with its advice. A withdrawal takes back every earlier
   column that states it. An exception limits every column that states it, even a later one, unless
   that column's own case has the excepted fact.

@@ -33,7 +33,7 @@ words, and they don't rule out a crash.
 - The column that's printed is this week's letter, with the advice and the reason given. No move and
   no typed line changes or removes a column or a reply.
 - An accusation cites an earlier column whose advice was different and whose stated reason is also
-  true of the new letter.
+  true of the new letter. Of several, it cites the most similar case, and the oldest in a tie.
 - Every such column has to be answered for before the mail or the next letter comes. There are just
   three excuses: it was withdrawn, an exception to it covers the new case, or its rule was met with
   silence this same week. A reply that's accepted ends its complaint.
@@ -67,6 +67,4 @@ words, and they don't rule out a crash.
   manners and last page all agree with it.
 - That every second letter is a hard case, that no story is asked about twice, and that two readers
   write in each week while no column is withdrawn or limited.
-- That the most similar case is quoted first. The search for it is proved, but not the game's use of
-  the answer.
 - Reading commands, and that good judgment beats guessing.

@@ -185,7 +185,7 @@ pub fn Archive.is_departure(self, at: Int) -> Bool {
 }
 
 // Returns the earlier column that someone quotes against the latest one. Of several, the town
-// begins with the case that's most like the new one.
+// begins with the case that's most like the new one, and with the oldest in a tie.
 pub fn Archive.complaint(self) -> Size? {
   claim (result is none) == every at in 0..@columns.size { not @is_departure(at) }
   claim if result is some(at) { @is_departure(at) }
@@ -203,7 +203,7 @@ pub fn Archive.complaint(self) -> Size? {
     }
 
     invariant if cited is some(chosen) {
-      best == likeness_to_latest(self, chosen) and is_most_alike(self, chosen, at)
+      chosen < at and best == likeness_to_latest(self, chosen) and is_most_alike(self, chosen, at)
     }
 
     likeness = column.letter.situation.likeness(latest.letter.situation)
@@ -216,11 +216,13 @@ pub fn Archive.complaint(self) -> Size? {
   cited
 }
 
-// Of the first `count` columns, none that can be quoted is more like the latest than this one is.
-spec fn is_most_alike(archive: Archive, chosen: Int, count: Int) -> Bool {
+// Of the first `count` columns, none that can be quoted is more like the latest than this one is,
+// or is as like it and older.
+pub spec fn is_most_alike(archive: Archive, chosen: Int, count: Int) -> Bool {
   every at in 0..count {
     if archive.is_departure(at) {
-      likeness_to_latest(archive, at) <= likeness_to_latest(archive, chosen)
+      lead = likeness_to_latest(archive, chosen) - likeness_to_latest(archive, at)
+      lead > 0 or (lead == 0 and chosen <= at)
     }
   }
 }

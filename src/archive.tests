@@ -30,6 +30,10 @@ test "the most similar case is quoted first" {
   expect archive_of([far, abbott(), far, column(hard_up, :let_go, :hardship)]).complaint() == 1
 }
 
+test "of equally similar cases, the oldest is quoted first" {
+  expect archive_of([abbott(), abbott(), column(hard_up, :let_go, :hardship)]).complaint() == 0
+}
+
 fn challenged() -> Archive { archive_of([abbott(), column(hard_up, :let_go, :hardship)]) }
 
 test "only the detail on which the cases differ is accepted" {

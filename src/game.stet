@@ -1,7 +1,7 @@
 // A season of the column. Each week has a letter, an answer, any complaints about the answer, and
 // then news of how the advice in print has been working out.
 import random
-import ./archive { Advice, Archive, Column, Reply, has_one_more_reply, only_adds }
+import ./archive { Advice, Archive, Column, Reply, has_one_more_reply, is_most_alike, only_adds }
 import ./letter { Letter }
 import ./post { Post, can_tell }
 import ./readers { closest }
@@ -77,11 +77,12 @@ pub type Game { pub readonly paper: Paper, pub readonly stage: Stage }
   claim every method { only_adds((old @paper).archive, @paper.archive) }
   claim every method { @paper.town == (old @paper).town }
 
-// Every accusation is one that the archive bears out, and the season only goes on once there are
-// none left.
+// Every accusation is one that the archive bears out, the most similar case comes first, and the
+// season only goes on once there are none left.
 spec fn is_fitting(stage: Stage, archive: Archive) -> Bool {
   match stage {
     :defending(complaint) => archive.is_departure(complaint.cited)
+      and is_most_alike(archive, complaint.cited, archive.columns.size)
     :over(:dropped) => true
     else => every at in 0..archive.columns.size { not archive.is_departure(at) }
   }
