@@ -72,7 +72,7 @@ pub type Paper {
 pub type Game { pub readonly paper: Paper, pub readonly stage: Stage }
   claim is_fitting(@stage, @paper.archive)
   claim is_on_schedule(@stage, @paper)
-  claim if @stage is :advising(letter) { is_new(letter, @paper.archive) }
+  claim if @stage is :advising(letter) { is_fit_to_send(letter, @paper) }
   // No move loses anything that was printed, or changes the town's mind.
   claim every method { only_adds((old @paper).archive, @paper.archive) }
   claim every method { @paper.town == (old @paper).town }
@@ -99,8 +99,26 @@ spec fn is_on_schedule(stage: Stage, paper: Paper) -> Bool {
   }
 }
 
-spec fn is_new(letter: Letter, archive: Archive) -> Bool {
-  every column in archive.columns { column.letter.situation != letter.situation }
+// A letter is a new case. Every second one is a hard case, unless no story that's left has one.
+spec fn is_fit_to_send(letter: Letter, paper: Paper) -> Bool {
+  is_new(letter.situation, paper.archive)
+    and if paper.archive.columns.size % 2 == 1 {
+      is_hard(letter.situation, paper.archive, paper.town) or every case: Situation {
+        not (is_hard(case, paper.archive, paper.town) and can_tell(paper.post, case))
+      }
+    }
+}
+
+spec fn is_new(case: Situation, archive: Archive) -> Bool {
+  every column in archive.columns { column.letter.situation != case }
+}
+
+// The claims hold `hard_cases` and `is_well_served` to this, so it mustn't call them.
+spec fn is_hard(case: Situation, archive: Archive, town: Town) -> Bool {
+  is_new(case, archive)
+    and if closest(archive, case) is some(at) {
+      town.outcome(case, archive.columns[at].advice) is not :well
+    }
 }
 
 // A report is about a column that's in print: the writer's own answer, or else the closest one.
@@ -252,7 +270,7 @@ fn Paper.go_on(edit self, move: Event) -> (List<Event>, Stage) {
   claim @archive == old @archive and @town == old @town
   claim result.0.first() == move
   claim is_fitting(result.1, @archive)
-  claim if result.1 is :advising(letter) { is_new(letter, @archive) }
+  claim if result.1 is :advising(letter) { is_fit_to_send(letter, self) }
   claim has_mail_when_due(result.0, result.1, @archive)
   claim if old @subscribers + worth(move) < 200 { result.0.size == 1 }
   claim if @archive.columns.size <= 12 { is_on_schedule(result.1, self) }
@@ -270,7 +288,7 @@ fn Paper.go_on(edit self, move: Event) -> (List<Event>, Stage) {
   events.insert(0, move)
   if @subscribers < fewest_subscribers { return (events, :over(:dropped)) }
   if @archive.columns.size >= season_weeks { return (events, :over(:finished)) }
-  (events, :advising(next_letter(edit @post, @archive, @town)))
+  (events, :advising(@next_letter()))
 }
 
 fn reports(edit post: Post, archive: Archive, town: Town) -> List<Event> {
@@ -315,19 +333,18 @@ fn unanswered(archive: Archive) -> List<Situation> {
 
 // The new cases that the columns so far get wrong, or don't reach.
 fn hard_cases(archive: Archive, town: Town) -> List<Situation> {
+  claim every case: Situation { result.has(case) == is_hard(case, archive, town) }
+
   unanswered(archive).filter(case => not is_well_served(case, archive, town))
 }
 
 // Every letter is a new case, and every other one is a hard case if there's a story left for one.
-fn next_letter(edit post: Post, archive: Archive, town: Town) -> Letter {
-  claim is_new(result, archive)
-  claim if archive.columns.size % 2 == 1 and can_tell(old post, hard_cases(archive, town)) {
-    not is_well_served(result.situation, archive, town)
-  }
+fn Paper.next_letter(edit self) -> Letter {
+  claim is_fit_to_send(result, self)
 
-  if archive.columns.size % 2 == 1 and post.request(hard_cases(archive, town)) is some(letter) {
+  if @archive.columns.size % 2 == 1 and @post.request(hard_cases(@archive, @town)) is some(letter) {
     return letter
   }
 
-  post.request(unanswered(archive)) else panic("a season is too short to use up the stories")
+  @post.request(unanswered(@archive)) else panic("a season is too short to use up the stories")
 }

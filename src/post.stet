@@ -69,7 +69,8 @@ pub fn Post.first_letter(edit self) -> Letter {
 // Returns a request for advice in one of the `wanted` situations, with the next story that suits
 // any of them. Returns none if no such story is left.
 pub fn Post.request(edit self, wanted: [Situation]) -> Letter? {
-  claim (result is not none) == can_tell(old self, wanted)
+  claim (result is not none) == any case in wanted { can_tell(old self, case) }
+  claim every scene in @untold { (old @untold).has(scene) }
   claim if result is some(letter) { wanted.has(letter.situation) }
 
   at = try @untold.find_where(scene => wanted.any(it => it.trouble == scene.trouble))
@@ -78,10 +79,8 @@ pub fn Post.request(edit self, wanted: [Situation]) -> Letter? {
   @letter(writer, scene, @askers.dealt, situations_for(scene, wanted))
 }
 
-pub spec fn can_tell(post: Post, situations: [Situation]) -> Bool {
-  any scene in post.untold {
-    any it in situations { it.trouble == scene.trouble }
-  }
+pub spec fn can_tell(post: Post, case: Situation) -> Bool {
+  any scene in post.untold { scene.trouble == case.trouble }
 }
 
 // Returns the trouble of a reader who doesn't ask, in a situation that's `wanted` if its scene has

@@ -80,6 +80,8 @@ pub spec fn shared_details(a: Situation, b: Situation) -> Int {
 }
 
 pub fn all_situations() -> List<Situation> {
+  claim every situation: Situation { result.has(situation) }
+
   var situations = List<Situation>()
   for trouble in Trouble.all {
     for bits in 0..32 {
