@@ -49,8 +49,8 @@ words, and they don't rule out a crash.
 - Subscribers start at 300, and change by just the amounts in NOTES.md. The column is dropped
   exactly when a reply or a week's mail leaves them below 200, and otherwise a season that's played
   out has twelve weeks.
-- No letter repeats a situation that has been answered. Every second letter is a case that the
-  columns get wrong or don't reach, unless no story that's left has one.
+- No request for advice repeats a story or a situation that has been answered. Every second one is a
+  case that the columns get wrong or don't reach, unless none of the unused stories has such a case.
 
 ## What's checked as it runs
 
@@ -66,6 +66,5 @@ words, and they don't rule out a crash.
 - The rest of the printed words. Random seasons are audited from their text alone: that what's
   printed is what was typed, and that the menus, quotations, mail, subscriber counts, code of
   manners and last page all agree with it.
-- That no story is asked about twice, and that two readers write in each week while no column is
-  withdrawn or limited.
+- That two readers write in each week while no column is withdrawn or limited.
 - Reading commands, and that good judgment beats guessing.

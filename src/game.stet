@@ -5,7 +5,7 @@ import ./archive { Advice, Archive, Column, Reply, has_one_more_reply, is_most_a
 import ./letter { Letter }
 import ./post { Post, can_tell }
 import ./readers { closest }
-import ./scenes { Scene }
+import ./scenes { Scene, all_scenes }
 import ./situation { Detail, Situation, all_situations, differ }
 import ./town { Outcome, Town }
 
@@ -73,6 +73,7 @@ pub type Game { pub readonly paper: Paper, pub readonly stage: Stage }
   claim is_fitting(@stage, @paper.archive)
   claim is_on_schedule(@stage, @paper)
   claim if @stage is :advising(letter) { is_fit_to_send(letter, @paper) }
+  claim tells_each_story_once(@stage, @paper)
   // No move loses anything that was printed, or changes the town's mind.
   claim every method { only_adds((old @paper).archive, @paper.archive) }
   claim every method { @paper.town == (old @paper).town }
@@ -107,6 +108,15 @@ spec fn is_fit_to_send(letter: Letter, paper: Paper) -> Bool {
         not (is_hard(case, paper.archive, paper.town) and can_tell(paper.post, case))
       }
     }
+}
+
+// Each story has been answered once, or is this week's, or is still to come.
+spec fn tells_each_story_once(stage: Stage, paper: Paper) -> Bool {
+  every scene: Scene {
+    answered = paper.archive.columns.count(column => column.letter.scene == scene)
+    asked = if stage is :advising(letter) and letter.scene == scene { 1 } else { 0 }
+    answered + asked + paper.post.untold.count_of(scene) == all_scenes.count_of(scene)
+  }
 }
 
 spec fn is_new(case: Situation, archive: Archive) -> Bool {

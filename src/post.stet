@@ -50,6 +50,11 @@ pub type Post {
 }
 
 pub fn Post.new(take rng: random.Rng) -> Post {
+  claim every scene: Scene {
+    result.untold.count_of(scene) + (if scene == ladder { 1 } else { 0 })
+      == all_scenes.count_of(scene)
+  }
+
   people = rng.sample(townspeople, townspeople.size)
   askers = shuffled(copy people[..12], edit rng)
   readers = shuffled(copy people[12..], edit rng)
@@ -63,6 +68,8 @@ pub fn Post.new(take rng: random.Rng) -> Post {
 }
 
 pub fn Post.first_letter(edit self) -> Letter {
+  claim result.scene == ladder and @untold == old @untold
+
   @letter("Mrs. Abbott", ladder, 0, situations_for(ladder, all_situations()))
 }
 
@@ -71,6 +78,11 @@ pub fn Post.first_letter(edit self) -> Letter {
 pub fn Post.request(edit self, wanted: [Situation]) -> Letter? {
   claim (result is not none) == any case in wanted { can_tell(old self, case) }
   claim every scene in @untold { (old @untold).has(scene) }
+  claim every scene: Scene {
+    told = if result is some(letter) and letter.scene == scene { 1 } else { 0 }
+    @untold.count_of(scene) + told == (old @untold).count_of(scene)
+  }
+
   claim if result is some(letter) { wanted.has(letter.situation) }
 
   at = try @untold.find_where(scene => wanted.any(it => it.trouble == scene.trouble))

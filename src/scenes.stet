@@ -268,3 +268,6 @@ const in_laws: List<Scene> = [
 ]
 
 pub const all_scenes: List<Scene> = borrowing + turns + in_laws
+
+// No story is listed twice.
+claim every scene in all_scenes { all_scenes.count(it => it.subject == scene.subject) == 1 }
