@@ -66,5 +66,5 @@ words, and they don't rule out a crash.
 - The rest of the printed words. Random seasons are audited from their text alone: that what's
   printed is what was typed, and that the menus, quotations, mail, subscriber counts, code of
   manners and last page all agree with it.
-- That two readers write in each week while no column is withdrawn or limited.
+- That two readers write in each week, whenever every kind of trouble has some column to follow.
 - Reading commands, and that good judgment beats guessing.

@@ -232,6 +232,17 @@ fn Scrapbook.read(edit self, block: Str) {
   }
 }
 
+// Two readers write, unless there's a kind of trouble for which nobody could find a column.
+fn Scrapbook.count_readers(self, mail: [Text]) {
+  readers = mail.count(block => block.contains("without asking"))
+  cases = every_case()
+  is_all_covered = detail_tags[0].all(trouble => {
+    cases.any(tags => tags[0] == trouble and @closest(tags) is not none)
+  })
+
+  expect readers == 2 or (readers < 2 and not is_all_covered)
+}
+
 // Types a line, and reads all that comes back.
 fn Scrapbook.enter(edit self, edit desk: Desk, typed: Str) {
   output = desk.respond(typed)
@@ -239,6 +250,7 @@ fn Scrapbook.enter(edit self, edit desk: Desk, typed: Str) {
   blocks = blocks_of(output)
   if @quoted is some(at) { @note_reply(at, typed, blocks[0]) }
   for block in blocks { @read(block) }
+  if blocks.has("-- The mail --") { @count_readers(blocks) }
   if not desk.is_open() {
     @check_reproaches(blocks)
     @check_code(blocks)
