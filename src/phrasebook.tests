@@ -65,6 +65,52 @@ const letter_phrases = """
   town talk: the whole town, everyone has heard, talk of the town, all over town
   """
 
+// What a letter is about, in the words that a column's heading would use.
+pub fn subject_told(text: Str) -> Text {
+  [subject] = meanings(subjects, text) else panic("what is this about? {text}")
+  subject
+}
+
+const subjects = entries(subject_phrases)
+
+const subject_phrases = """
+  the ladder: my ladder
+
+  the casserole dish: casserole
+
+  the lawn mower: my lawn mower
+
+  the funeral hat: black hat
+
+  the mystery novel: a mystery novel
+
+  the rowboat: my rowboat
+
+  the driving: all the driving
+
+  the altar flowers: altar flowers
+
+  the lunch check: lunch together
+
+  the shared path: a front path
+
+  the party line: a telephone line
+
+  the bridge night: bridge four
+
+  the kitchen: my kitchen
+
+  the sofa: on the sofa
+
+  the roast: carving knife
+
+  the pickle recipe: my pickle recipe
+
+  the drum: marching drum
+
+  the portrait: portrait of herself
+  """
+
 // The circumstances on which a text takes both sides. It's empty if all of the text can be so.
 pub fn contradictions(text: Str) -> List<Text> {
   assumed = meanings(circumstances, text)

@@ -3,12 +3,13 @@
 import random
 import ./desk { Desk }
 import ./phrasebook {
-  advice_words, clause_of, detail_meant, detail_tags, facts_told, story_told, tag_of,
+  advice_words, clause_of, detail_meant, detail_tags, facts_told, story_told, subject_told, tag_of,
 }
 
 // A column as it was printed. `reason` is the tag of the fact that its ruling gives.
 data Cutting {
   writer: Text,
+  subject: Text,
   tags: List<Text>,
   ruling: Text,
   advice: Text,
@@ -65,6 +66,7 @@ fn read_cutting(block: Str) -> Cutting {
   writer = between(block, " To ", ", about")
   Cutting {
     writer,
+    subject: between(block, ", about ", "."),
     tags: tags_in(block),
     ruling,
     advice: advice.lower_ascii(),
@@ -131,7 +133,9 @@ fn Scrapbook.note_reply(edit self, quoted: Int, typed: Str, reception: Str) {
       if cutting.ruling == earlier.ruling { cutting.is_withdrawn = true }
     }
 
-    expect reception.starts_with("You withdraw No. {quoted + 1},")
+    expect reception.starts_with(
+      "You withdraw No. {quoted + 1}, and any other column that said \"{earlier.ruling}.\""
+    )
     @tally(reception, -5)
     :withdrawal
   } else if typed == "s" {
@@ -181,6 +185,24 @@ fn Scrapbook.note_result(edit self, block: Str, followed: Cutting) {
   @results.push(Result { tags: tags_in(block), advice: followed.advice, steps_off, blamed })
 }
 
+// A reader quotes the column that they followed, and says truly how it bears on their own trouble.
+fn check_analogy(block: Str, followed: Cutting) {
+  opening = between(block, "] ", " You told")
+  expect facts_told(opening) == tags_in(block)[..1]
+
+  subject = subject_told(opening)
+  because = ", because {clause_of(followed.reason)}"
+  bearing = if not tags_in(block).has(followed.reason) {
+    ".\" Your reason doesn't fit me"
+  } else if subject == followed.subject {
+    "{because},\" and it might have been my own letter"
+  } else {
+    "{because}.\" What goes for {followed.subject} goes for {subject}"
+  }
+
+  expect block.contains("You told {followed.writer} \"{followed.advice}{bearing},")
+}
+
 fn Scrapbook.read(edit self, block: Str) {
   if block.starts_with("== WEEK") {
     expect block.starts_with("== WEEK {@cuttings.size + 1} OF 12: {@subscribers} SUBSCRIBERS =")
@@ -204,6 +226,7 @@ fn Scrapbook.read(edit self, block: Str) {
     @tally(block, 0)
     expect @latest().tags.has(@latest().reason)
     expect @latest().writer == @asked().writer and @latest().tags == @asked().tags
+    expect @latest().subject == subject_told(@asked().text)
   } else if block.contains("every bit as true") {
     at = position_in(block, ",")
     earlier = @cuttings[at]
@@ -224,10 +247,7 @@ fn Scrapbook.read(edit self, block: Str) {
   } else if block.contains("without asking") {
     at = position_in(block, " without")
     expect @closest(tags_in(block)) == at
-    expect block.contains("You told {@cuttings[at].writer} \"{@cuttings[at].advice}")
-    reason = @cuttings[at].reason
-    expect block.contains(", because {clause_of(reason)}") == tags_in(block).has(reason)
-    expect facts_told(between(block, "] ", " You told")) == tags_in(block)[..1]
+    check_analogy(block, @cuttings[at])
     @note_result(block, @cuttings[at])
   }
 }
