@@ -60,9 +60,10 @@ words, and they don't rule out a crash.
 ## What's only tested
 
 - That a sentence means what it should. src/phrasebook.tests files the telling words of each one by
-  hand, apart from the game's tables. Every letter, and every action, happy ending and regret in the
-  mail, is read with it, so a new sentence needs an entry there. It looks for phrases, and can miss
-  a rewording that keeps one. Nothing checks that a maxim suits its rule.
+  hand, apart from the game's tables. Every letter and maxim, and every action, happy ending and
+  regret in the mail, is read with it, so a new sentence needs an entry there. It looks for phrases,
+  and can miss a rewording that keeps one. It only knows of the clashes between sentences, such as
+  snow with tomatoes, that have been filed there.
 - The rest of the printed words. Random seasons are audited from their text alone: that what's
   printed is what was typed, and that the menus, quotations, mail, subscriber counts, code of
   manners and last page all agree with it.

@@ -229,6 +229,56 @@ const regret_phrases = """
   town talk: whole town, everyone was waiting, public wrong, everybody looking
   """
 
+// The facts that a maxim is about, and the advice that it supports.
+pub fn moral_told(maxim: Str) -> (List<Text>, List<Text>) {
+  (meanings(maxim_topics, maxim), meanings(maxim_morals, maxim))
+}
+
+const maxim_topics = entries(topic_phrases)
+const maxim_morals = entries(moral_phrases)
+
+const topic_phrases = """
+  borrowing: a loan, find their way home, what is lent
+
+  taking turns: comes out even, count to two, a turn
+
+  in-laws: you married, family, the vows
+
+  first time: gets one, stitch in time, first time
+
+  a habit: argue with the weather, a habit, twice
+
+  no promise: never made, read minds, a contract
+
+  a promise: they meant it, a promise
+
+  hard times: shipwreck, bring a pie, misfortune
+
+  good times: happy person, the comfortable, can afford
+
+  favor owed: interest, creditor, gratitude
+
+  nothing owed: who is owed, clean books, owes nothing
+
+  private: nobody knows, a whisper, no witnesses
+
+  town talk: an audience, the town, in public
+  """
+
+const moral_phrases = """
+  let it go: is a gift, comes out even, the whole set, everybody gets one, does not argue, nobody
+  can break, which is something, do not present a bill, sin to spoil, call it interest, it is
+  pleasant, hardly happened, forgiveness
+
+  have a quiet word: when they are called, without help, in the pantry, not be a harpoon,
+  introduced, cannot read minds, occasional poke, gently, a hint, coughed at, easy talk, can end in
+  one, murmur
+
+  put your foot down: not left in a will, comes around, one person only, time to stop, a policy,
+  decency, not a weather forecast, not a license, should have some, not a life sentence, swallow
+  nothing, strike, doormat
+  """
+
 // Each fact's tag, and how it's worded as a reason.
 const reasons: List<(Text, Text)> = [
   ("borrowing", "it is a matter of borrowing"),
