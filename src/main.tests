@@ -20,3 +20,12 @@ test "a town plays the same each time, and the end of the input resigns" with sc
     expect run_command("--town 8", input: "c3\nb2\n").stdout != played.stdout
   })
 }
+
+test "a town that wasn't asked for is a new one, and its number plays it again" with scenarios {
+  with_tool(() => {
+    played = List.filled_by(4, _ => run_command("", input: "c3\n").stdout)
+    expect Set.of(played).size > 1
+    options = played[0].cut_text("again, use ").1 else panic("no town is named")
+    expect run_command(options.trim_suffix(".\n"), input: "c3\n").stdout == played[0]
+  })
+}
