@@ -13,7 +13,7 @@ column, and write in to say how it went. Change your tune, and somebody turns up
 
 Name a real difference and it becomes an exception in the town's code of manners, which readers then
 obey. Or withdraw the old column, or say nothing. Each town cares about three of the details, and
-the mail is your only clue to which. A season is twelve weeks, and ends with your code in print.
+you have the mail to tell you which. A season is twelve weeks, and ends with your code in print.
 
 ## Playing
 
