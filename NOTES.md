@@ -1,15 +1,7 @@
 # Notes
 
 ## Open questions
-- The spec doesn't say whether a precedent reaches from one kind of trouble to another. Here it
-  does: a reason given about a ladder can be quoted about an in-law. The kind of trouble is one of
-  the details, so "that was a ladder" is a true distinction.
-- The spec doesn't say whether an old column can be quoted once the player has made an exception to
-  it that covers the new case, or has withdrawn it. Here it can't. That's so whatever the new
-  advice is, and even for a column printed after the exception. The alternative is to ask again
-  unless the advice is what the exception was made for.
-- Should resigning say how many troubles the columns get right? Here it does, though that number is
-  a clue to what the town cares about, which resigning otherwise keeps back.
+None.
 
 ## Rules that must always hold
 1. I'm only accused over a column that I really printed earlier, whose advice was different, and
@@ -20,15 +12,24 @@
 5. What I printed never changes, and every explanation that I gave is in the code of manners.
 6. A letter says what its situation is, so I'm never judged on a detail that I wasn't told, and it
    doesn't contradict itself.
+7. "Times have changed" is accepted exactly when that column was right for its own letter before the
+   change, and is wrong for it now.
+8. Nobody follows an outdated column or accuses me over it, and what it said never changes.
+9. Until the town changes its mind, and all season with `--change 0`, it plays exactly as it did
+   before towns could change, apart from help and the closing line.
 
 ## Other rules
 - A column scores one point for each detail that it shares with a reader, or four for its stated
   reason. The reader follows the highest, and the newest in a tie, but nothing below four points.
-- Readers pass over a column that's withdrawn, or that has an exception covering them.
+- Readers pass over a column that's withdrawn or outdated, or that has an exception covering them.
 - Each week the writer and two readers report, after that week's complaints are settled. A reader
   who finds nothing to follow doesn't write.
 - A reader whose story has been in the paper has details that make that column the closest, unless
-  it's withdrawn.
+  it's withdrawn or outdated.
+- A precedent reaches across kinds of trouble: a reason given about a ladder can be quoted about an
+  in-law. The kind of trouble is one of the details, so "that was a ladder" is a true distinction.
+- A withdrawn column can't be quoted. An exception excuses any advice in the cases that it covers,
+  even against a column printed after the exception.
 - Complaints come one at a time, beginning with the old case that's most like the new one, and with
   the oldest in a tie.
 - A reply is about a rule, which is a reason with its advice. A withdrawal takes back every earlier
@@ -41,10 +42,37 @@
   firmness. A total of 0 or 1 calls for letting it go, 2 for a quiet word, and more for a foot down.
   No town cares which kind of trouble it is.
 - No letter repeats an earlier one's story or situation. Every second letter is one that the columns
-  so far get wrong or don't reach, unless no story that's left has such a case.
+  so far get wrong or don't reach when it's chosen, unless no story that's left has such a case.
 - The paper starts with 300 subscribers. The right advice wins 10, advice that's one step off loses
   5, and the opposite advice loses 15. A false distinction or a withdrawal loses 5, and silence 10.
-  Below 200, the column is dropped. The editor looks after each reply, and after the whole of a
-  week's mail, so a good letter can make up for a bad one, but not for a reply.
+  An accepted plea wins 5, and a refused one loses 10. Below 200, the column is dropped, even with a
+  letter unanswered. The editor looks after each reply or plea, and after the whole of a week's
+  mail, so a good letter can make up for a bad one, but not for a reply.
 - A full season's send-off gets better at 300, 420 and 520 subscribers.
-- The end of the input resigns, like `quit`. That prints the code, but not what the town cares about.
+- The end of the input resigns, like `quit`. That prints the code and how many troubles the columns
+  get right, but not what the town cares about, or used to.
+
+### The town changes its mind
+- The change comes once, after week 6's mail and before week 7's letter is chosen, and is announced
+  once. A season that has ended by then never sees it.
+- `--change W` puts it before week W, from 2 to 12, and `--change 0` means never. Any other value is
+  refused with exit 2. If the option was given, the closing line repeats it.
+- Of the two details that the town ignored, other than the kind of trouble, one becomes its chief:
+  the earlier in the menu if the town's number is even, and the later if it's odd. Then come the old
+  chief and the old second. The old third stops counting.
+- From then on the new mind judges all mail, whichever column was followed, decides which letters
+  are hard, and gives the last page's count. Mrs. Abbott tells both minds. Exceptions and
+  withdrawals stay in force.
+- After the change, the player can plead that times have changed for a column that was printed
+  before it and is neither withdrawn nor outdated. Any other plea gets the typesetter's refusal, at
+  no cost.
+- While a letter waits, the plea is `times 3`, and Mr. Grimsby answers. The letter, and any advice
+  that awaits its reason, stay as they were.
+- At a complaint, only the quoted column can be pleaded for, by `t` or by `times` with its number,
+  and the complainer answers. The menu offers `t` only when it can be used.
+- An accepted plea settles the complaint, and outdates that column alone. Others that state its rule
+  still stand, and may be quoted next. After a refused plea, nothing goes into the code, and the
+  same question is asked again.
+- For readers, accusers and the code, an outdated column counts as withdrawn, but it's marked
+  "outdated". Its article gains a note, and notes are in the order that they were made. If a later
+  withdrawal takes back its rule, it's marked "withdrawn" instead, and the note stays.
