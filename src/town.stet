@@ -29,6 +29,23 @@ pub fn Town.new(edit rng: random.Rng) -> Town {
   Town { chief: details[0], second: details[1], third: details[2] }
 }
 
+// What the town thinks after it has changed its mind. `number` is the town's number.
+pub fn Town.changed(self, number: u64) -> Town {
+  claim result.second == @chief and result.third == @second and ignores(self, result.chief)
+  claim every other: Detail {
+    if ignores(self, other) and other != result.chief {
+      (Int(result.chief) < Int(other)) == (number % 2 == 0)
+    }
+  }
+
+  ignored = Detail.all.filter(detail => not [:trouble, @chief, @second, @third].has(detail))
+  Town { chief: ignored[if number % 2 == 0 { 0 } else { 1 }], second: @chief, third: @second }
+}
+
+spec fn ignores(town: Town, detail: Detail) -> Bool {
+  detail != :trouble and detail != town.chief and detail != town.second and detail != town.third
+}
+
 fn weight(situation: Situation, detail: Detail) -> Int {
   if leaning(situation.fact(detail)) == :firmer { 1 } else { 0 }
 }

@@ -24,3 +24,14 @@ test "in no town is one piece of advice right even half the time" (seed: u64, ad
   drawn = Town.new(edit rng)
   expect 24 <= all_situations().count(it => drawn.best_advice(it) == advice) <= 36
 }
+
+test "a detail that was ignored becomes the chief one, and the town's number says which" {
+  expect town.changed(each(0, 26)) == Town { chief: :hardship, second: :promise, third: :habit }
+  expect town.changed(each(7, u64.max_value()))
+    == Town { chief: :favor, second: :promise, third: :habit }
+}
+
+test "a change of mind overtakes some advice, and leaves some right" (was: Town, number: u64) {
+  now = was.changed(number)
+  expect 0 < all_situations().count(it => was.best_advice(it) != now.best_advice(it)) < 96
+}
