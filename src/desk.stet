@@ -4,7 +4,9 @@ import ./clippings
 import ./code { code_of_manners }
 import ./command { Command, advice_key, detail_key }
 import ./farewell { farewell }
-import ./game { Answer, Event, Game, fewest_subscribers, season_weeks }
+import ./game {
+  Answer, ChangeWeek, Event, Game, fewest_subscribers, season_weeks, usual_change_week,
+}
 import ./page { capitalized, heading, paragraph, spaced }
 import ./results { result_letter }
 import ./situation { Detail, Situation }
@@ -23,6 +25,16 @@ const welcome = """
   subscribers, you're out."
 
   Type help at any time.
+
+  """
+
+const stop_press = """
+  -- Stop press --
+
+  A new minister has come to Tuttle Falls, and has preached for two hours. "The
+  town has changed its mind about what matters," says Mr. Grimsby, "but it still
+  has your old clippings. If one was right then and is wrong now, say so." (To
+  say so of No. 1, type times 1.)
 
   """
 
@@ -51,7 +63,9 @@ pub type Desk {
   // Nothing that the player types takes anything out of the archive.
   claim every method { only_adds((old @game).paper.archive, @game.paper.archive) }
 
-pub fn Desk.new(town: u64) -> Desk { Desk { game: Game.new(town) } }
+pub fn Desk.new(town: u64, change_week: ChangeWeek = usual_change_week) -> Desk {
+  Desk { game: Game.new(town, change_week) }
+}
 
 pub fn Desk.is_open(self) -> Bool { not @has_resigned and @game.stage is not :over(_) }
 
@@ -119,6 +133,7 @@ fn Desk.narrate(edit self, events: [Event]) -> Text {
       :replied(complaint, reply) => paragraph(clippings.reception(archive, complaint, reply))
       :rejected(complaint, detail) => paragraph(clippings.rejection(archive, complaint, detail))
       :reported(report) => result_letter(archive, report, @outcomes_shown)
+      :mind_changed => stop_press
     }
 
     blocks.push(story + gain_line(event.gain()))

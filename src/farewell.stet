@@ -21,7 +21,7 @@ pub fn farewell(paper: Paper, ending: Ending?) -> Text {
 
   // Someone who resigns may want to come back to this town without knowing its secret.
   if ending is some(how) {
-    blocks.push(paragraph(confession(paper.town)))
+    blocks.push(paragraph(confession(paper.town, paper.former_town)))
     blocks.push(paragraph(send_off(how, paper.subscribers)))
   }
 
@@ -37,9 +37,18 @@ table question(detail: Detail) -> Str {
   :gossip   => "whether everybody knew"
 }
 
-fn confession(town: Town) -> Text {
-  "Mrs. Abbott catches you on the steps. \"I could have told you, dear. What matters here is "
-    + "{question(town.chief)}. After that, {question(town.second)} and {question(town.third)}. "
+fn concerns(town: Town) -> Text {
+  "{question(town.chief)}. After that, {question(town.second)} and {question(town.third)}."
+}
+
+fn confession(town: Town, former_town: Town?) -> Text {
+  secret = if former_town is some(former) {
+    "What mattered here was {concerns(former)} Since the new minister, it is {concerns(town)}"
+  } else {
+    "What matters here is {concerns(town)}"
+  }
+
+  "Mrs. Abbott catches you on the steps. \"I could have told you, dear. {secret} "
     + "Nobody cares about the rest. But you never asked.\""
 }
 

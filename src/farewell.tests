@@ -17,7 +17,7 @@ test "a season that ends reveals what the town cares about" (seed: u64, ending: 
 }
 
 test "Mrs. Abbott names each of the town's three details, the chief one first" (town: Town) {
-  named = confession(town)
+  named = confession(town, none)
     .split_text("whether ")
     .list()[1..]
     .map(rest => { detail_meant(rest.cut('.').0.cut_text(" and ").0) })

@@ -1,5 +1,6 @@
 // A season of the column. Each week has a letter, an answer, any complaints about the answer, and
-// then news of how the advice in print has been working out.
+// then news of how the advice in print has been working out. Partway through, the town changes its
+// mind.
 import random
 import ./archive { Advice, Archive, Column, Reply, has_one_more_reply, is_most_alike, only_adds }
 import ./letter { Letter }
@@ -13,6 +14,10 @@ pub const season_weeks = 12
 pub const first_subscribers = 300
 pub const fewest_subscribers = 200  // Below this, the editor drops the column.
 const readers_per_week = 2
+
+// The town changes its mind just before this week's letter is chosen. It never does if this is 0.
+pub type ChangeWeek = Int where it == 0 or 2 <= it <= season_weeks, "must be from 2 to 12, or 0"
+pub const usual_change_week: ChangeWeek = 7
 
 pub data Complaint { writer: Text, cited: Size }
 
@@ -29,13 +34,14 @@ pub type Event =
   | replied(Complaint, Reply)
   | rejected(Complaint, Detail)
   | reported(Report)
+  | mind_changed
 
 // How many subscribers an event wins or loses.
 pub fn Event.gain(self) -> Int {
   claim result == worth(self)
 
   match self {
-    :printed(_) => 0
+    :printed(_) | :mind_changed => 0
     :replied(_, reply) => match reply.defense {
       :distinction(_) => 0
       :withdrawal => -5
@@ -54,7 +60,7 @@ pub fn Event.gain(self) -> Int {
 spec fn worth(event: Event) -> Int {
   match event {
     :reported(Report { outcome: :well, .. }) => 10
-    :printed(_) | :replied(_, Reply { defense: :distinction(_), .. }) => 0
+    :printed(_) | :mind_changed | :replied(_, Reply { defense: :distinction(_), .. }) => 0
     :reported(Report { outcome: :badly(_), .. }) => -5
     :rejected(_, _) | :replied(_, Reply { defense: :withdrawal, .. }) => -5
     :replied(_, Reply { defense: :silence, .. }) => -10
@@ -64,6 +70,9 @@ spec fn worth(event: Event) -> Int {
 
 pub type Paper {
   pub readonly town: Town,
+  pub readonly former_town: Town? = none,  // What the town used to think, if it has changed.
+  town_number: u64,
+  change_week: ChangeWeek,
   pub readonly archive: Archive,
   pub readonly subscribers: Int,
   post: Post,
@@ -74,9 +83,10 @@ pub type Game { pub readonly paper: Paper, pub readonly stage: Stage }
   claim is_on_schedule(@stage, @paper)
   claim if @stage is :advising(letter) { is_fit_to_send(letter, @paper) }
   claim tells_each_story_once(@stage, @paper)
-  // No move loses anything that was printed, or changes the town's mind.
+  claim changes_on_time(@stage, @paper)
+  // No move loses anything that was printed, or changes the town's mind a second time.
   claim every method { only_adds((old @paper).archive, @paper.archive) }
-  claim every method { @paper.town == (old @paper).town }
+  claim every method { is_same_town(old @paper, @paper) }
 
 // Every accusation is one that the archive bears out, the most similar case comes first, and the
 // season only goes on once there are none left.
@@ -98,6 +108,23 @@ spec fn is_on_schedule(stage: Stage, paper: Paper) -> Bool {
     :over(:finished) => paper.subscribers >= 200 and weeks == 12
     :over(:dropped) => paper.subscribers < 200
   }
+}
+
+// The town has changed its mind exactly if the letter for the week of the change has come.
+spec fn changes_on_time(stage: Stage, paper: Paper) -> Bool {
+  week = paper.archive.columns.size + if stage is :advising(_) { 1 } else { 0 }
+  if paper.former_town is some(former) {
+    2 <= paper.change_week <= week and paper.town == former.changed(paper.town_number)
+  } else {
+    paper.change_week == 0 or week < paper.change_week
+  }
+}
+
+// The town began the season with the same mind, and has the same number and week of change.
+spec fn is_same_town(was: Paper, now: Paper) -> Bool {
+  (now.former_town else now.town) == (was.former_town else was.town)
+    and now.town_number == was.town_number
+    and now.change_week == was.change_week
 }
 
 // A letter is a new case. Every second one is a hard case, unless no story that's left has one.
@@ -155,11 +182,18 @@ spec fn is_mail(events: [Event], archive: Archive) -> Bool {
   }
 }
 
-// A move is followed by the mail once the week's complaints are settled, and never before.
+// A move is followed by the mail once the week's complaints are settled, and never before. Only
+// news of the change can come after that.
 spec fn has_mail_when_due(events: [Event], stage: Stage, archive: Archive) -> Bool {
   if events.size <= 1 { return stage is :defending(_) | :over(:dropped) }
-  is_mail(events[1..], archive)
+  end = if events.last() is some(:mind_changed) { events.size - 1 } else { events.size }
+  is_mail(events[1..end], archive)
     and every at in 0..archive.columns.size { not archive.is_departure(at) }
+}
+
+// The change is announced when it comes, and at no other time.
+spec fn announces_change(events: [Event], was: Paper, now: Paper) -> Bool {
+  (events.last() is some(:mind_changed)) == (now.town != was.town)
 }
 
 // The player's answer is judged on the detail that they named. The archive records just that
@@ -190,7 +224,8 @@ spec fn is_ruling(
     and now.replies.last() == reply
 }
 
-pub fn Game.new(seed: u64) -> Game {
+pub fn Game.new(seed: u64, change_week: ChangeWeek = usual_change_week) -> Game {
+  claim result.paper.town_number == seed and result.paper.change_week == change_week
   claim result.paper.archive.columns.is_empty() and result.paper.archive.replies.is_empty()
   claim result.stage is :advising(_) and result.paper.subscribers == 300
 
@@ -199,7 +234,14 @@ pub fn Game.new(seed: u64) -> Game {
   var post = Post.new(rng)
   stage: Stage = :advising(post.first_letter())
   Game {
-    paper: Paper { town, archive: Archive.new(), subscribers: first_subscribers, post },
+    paper: Paper {
+      town,
+      town_number: seed,
+      change_week,
+      archive: Archive.new(),
+      subscribers: first_subscribers,
+      post,
+    },
     stage,
   }
 }
@@ -214,8 +256,9 @@ pub fn Game.advise(edit self, advice: Advice, reason: Detail) -> List<Event> {
     and @paper.archive.columns == was.columns + [Column { letter: asked, advice, reason }]
   claim @paper.archive.replies == was.replies
   claim result.first() is some(:printed(at)) and at == was.columns.size
-  claim every event in result { is_founded(event, @paper.archive, @paper.town) }
+  claim every event in result { is_founded(event, @paper.archive, (old @paper).town) }
   claim has_mail_when_due(result, @stage, @paper.archive)
+  claim announces_change(result, old @paper, @paper)
   claim @paper.subscribers == (old @paper).subscribers + result.sum(worth)
 
   :advising(letter) = @stage else panic("there's no letter to answer")
@@ -242,8 +285,9 @@ pub fn Game.answer(edit self, answer: Answer) -> List<Event> {
     result.size == 1 and @stage == :over(:dropped)
   }
 
-  claim every event in result { is_founded(event, @paper.archive, @paper.town) }
+  claim every event in result { is_founded(event, @paper.archive, (old @paper).town) }
   claim has_mail_when_due(result, @stage, @paper.archive)
+  claim announces_change(result, old @paper, @paper)
   claim @paper.subscribers == (old @paper).subscribers + result.sum(worth)
 
   :defending(complaint) = @stage else panic("there's no complaint to answer")
@@ -276,8 +320,8 @@ fn settle(edit archive: Archive, complaint: Complaint, answer: Answer) -> Event 
 // Carries on from the player's move until they have another to make. Returns all that happened,
 // beginning with the move, and where that leaves them.
 fn Paper.go_on(edit self, move: Event) -> (List<Event>, Stage) {
-  require move is not :reported(_)
-  claim @archive == old @archive and @town == old @town
+  require move is not :reported(_) | :mind_changed
+  claim @archive == old @archive and is_same_town(old self, self)
   claim result.0.first() == move
   claim is_fitting(result.1, @archive)
   claim if result.1 is :advising(letter) { is_fit_to_send(letter, self) }
@@ -285,7 +329,7 @@ fn Paper.go_on(edit self, move: Event) -> (List<Event>, Stage) {
   claim if old @subscribers + worth(move) < 200 { result.0.size == 1 }
   claim if @archive.columns.size <= 12 { is_on_schedule(result.1, self) }
   claim @subscribers == old @subscribers + result.0.sum(worth)
-  claim every event in result.0 { is_founded(event, @archive, @town) }
+  claim every event in result.0 { is_founded(event, @archive, old @town) }
 
   @subscribers += move.gain()
   if @subscribers < fewest_subscribers { return ([move], :over(:dropped)) }
@@ -298,6 +342,12 @@ fn Paper.go_on(edit self, move: Event) -> (List<Event>, Stage) {
   events.insert(0, move)
   if @subscribers < fewest_subscribers { return (events, :over(:dropped)) }
   if @archive.columns.size >= season_weeks { return (events, :over(:finished)) }
+  if @archive.columns.size + 1 == @change_week {
+    @former_town = @town
+    @town = @town.changed(@town_number)
+    events.push(:mind_changed)
+  }
+
   (events, :advising(@next_letter()))
 }
 

@@ -16,10 +16,10 @@ fn wise_answer(town: Town, situation: Situation) -> (Advice, Detail) {
 
 // Plays a season with true distinctions, which for the wise are those that the town cares about.
 // It checks each letter as it comes.
-fn play(seed: u64, style: Style) -> Game {
-  var game = Game.new(seed), rng = random.new(seed)
-  town = game.paper.town
+fn play(seed: u64, style: Style, change_week: ChangeWeek = usual_change_week) -> Game {
+  var game = Game.new(seed, change_week), rng = random.new(seed)
   loop {
+    town = game.paper.town
     var details = Detail.all.map(it => it)
     rng.shuffle(edit details)
     match game.stage {
@@ -77,7 +77,9 @@ test "the first column brings news from Mrs. Abbott and two readers" (seed: u64,
 
 test "while every column stands, two readers write in each week" (seed: u64, reason: Detail) {
   var game = Game.new(seed)
-  while game.stage is :advising(_) { expect game.advise(:quiet_word, reason).size == 4 }
+  while game.stage is :advising(_) {
+    expect game.advise(:quiet_word, reason).filter(event => event != :mind_changed).size == 4
+  }
 }
 
 test "a false distinction leaves the same complaint open, until the editor has had enough" {
@@ -140,8 +142,12 @@ fn check_letter(letter: Letter, paper: Paper) {
   expect hard_cases.is_empty() or hard_cases.has(letter.situation)
 }
 
-test "no letter repeats a case, and every second one is a hard case" (seed: u64, style: Style) {
-  _ = play(seed, style)
+test "no letter repeats a case, and every second one is a hard case" (
+  seed: u64,
+  style: Style,
+  change_week: ChangeWeek,
+) {
+  _ = play(seed, style, change_week)
 }
 
 // Each of these players gets one kind of trouble entirely right. The first four were once sent a
@@ -155,7 +161,7 @@ test "the letters keep to that rule for a player who leaves few hard cases" {
     (9, "c2 b3 3 c4 4 b2 2 b2 a2 2 3 a2 4"),
   )
 
-  var game = Game.new(u64(seed))
+  var game = Game.new(u64(seed), change_week: 0)
   for move in moves.words() {
     _ = match command.parse(move) {
       some(:advice_and_detail(advice, reason)) => game.advise(advice, reason)

@@ -43,11 +43,94 @@ const recorded_seasons: List<(Int, Text, Text)> = [
   (26, "b3 1 2 3 s c3 1 2 s a3 1 2 w", "0e1bb4a6ed3cd650"),
 ]
 
-test "a town plays exactly as it was recorded" with scenarios {
+test "a town that never changes its mind plays exactly as it was recorded" with scenarios {
   (town, lines, digest) = each(recorded_seasons)
   with_tool(() => {
-    played = run_command("--town {town}", input: "{lines} ".replace(" ", "\n").repeat(12))
+    played =
+      run_command("--town {town} --change 0", input: "{lines} ".replace(" ", "\n").repeat(12))
     season = played.stdout.cut_text("To play this town again").0
     expect codec.hex(sha256(season)).first_bytes(16) == digest
   })
+}
+
+test "the change can be put before any week from 2 to 12, and the closing line repeats it"
+    with scenarios {
+  week = each(0, 2, 7, 12)
+  with_tool(() => {
+    played = run_command("--change {week} --town 12", input: "b1\n".repeat(12))
+    expect played.exit_code == 0 and played.stdout.ends_with("use --town 12 --change {week}.\n")
+    expect played.stdout.count("-- Stop press --") == if week == 0 { 0 } else { 1 }
+    expect week == 0 or played.stdout.contains("type times 1.)\n\n== WEEK {week} OF 12")
+  })
+}
+
+test "any other week is refused" with scenarios {
+  week = each("1", "13", "-1", "2.5", "never", "''", "99999999999999999999", "")
+  with_tool(() => {
+    refused = run_command("--town 7 --change {week}")
+    expect refused.exit_code == 2 and refused.stdout.is_empty()
+    expect refused.stderr.contains("--change")
+  })
+}
+
+// Returns what's printed from the change onward. All that comes before it has to be what a town
+// that never changes would print.
+fn second_act(town: Int, options: Str, input: Str) -> Text {
+  var printed = ""
+  with_tool(() => {
+    played = run_command("--town {town} {options}", input: input)
+    expect played.exit_code == 0 and played.stderr.is_empty()
+    first_act = played.stdout.cut_text("-- Stop press --").0
+    expect run_command("--town {town} --change 0", input: input).stdout.starts_with(first_act)
+    printed = played.stdout.trim_prefix(first_act)
+  })
+
+  printed
+}
+
+test "the town usually changes its mind before week 7, and resigning tells neither mind"
+    with scenarios {
+  expect second_act(26, "", "a2\na2\na2\na2\na2\ntimes 1\na2\nquit\n") == """
+    -- Stop press --
+
+    A new minister has come to Tuttle Falls, and has preached for two hours. "The
+    town has changed its mind about what matters," says Mr. Grimsby, "but it still
+    has your old clippings. If one was right then and is wrong now, say so." (To
+    say so of No. 1, type times 1.)
+
+    == WEEK 7 OF 12: 220 SUBSCRIBERS =============================================
+
+        Dear Neighbor,
+        My mother-in-law, Lorna, has hung a large portrait of herself in our
+        bedroom. There is already one in the hall and a small one over the bath.
+        There was no understanding about the walls. She has had a wretched time
+        lately, with shingles of both kinds. I do owe her a favor, as she once
+        pulled my car out of the millpond. The whole town is following it, and the
+        mailman asks for news.
+            -- Mrs. Delgado
+
+    What do you advise Mrs. Delgado?
+      a  Let it go
+      b  Have a quiet word
+      c  Put your foot down
+
+    == THE TUTTLE FALLS CODE OF MANNERS ==========================================
+
+    Article 1. Where it is the first time, let it go.
+        "Everybody gets one."
+        So told to Mrs. Abbott (No. 1), Mrs. Purdy (No. 3), Mrs. Lum (No. 4), Mrs.
+        Finch (No. 5).
+
+    Article 2. Where it has happened before, let it go.
+        "One does not argue with the weather."
+        So told to Major Peavey (No. 2), Mr. Huckaby (No. 6).
+
+    == THE LAST WORD =============================================================
+
+    You leave the Bugle with 220 subscribers. Of the 96 troubles that a person can
+    have in Tuttle Falls, your columns give the right advice for 36.
+
+    To play this town again, use --town 26.
+
+    """
 }

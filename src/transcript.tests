@@ -2,6 +2,7 @@
 // reader with a scrapbook would. This shares no logic with the archive, so keep it that way.
 import random
 import ./desk { Desk }
+import ./game { ChangeWeek }
 import ./phrasebook {
   advice_words, clause_of, detail_meant, detail_tags, facts_told, story_told, subject_told, tag_of,
 }
@@ -33,6 +34,10 @@ data Result { tags: List<Text>, advice: Text, steps_off: Int, blamed: Text? }
 data Secret { chief: Int, second: Int, third: Int }
 
 type Scrapbook {
+  town: u64,
+  change_week: Int,
+  has_changed: Bool = false,
+  former_results: List<Result> = [],  // Those that came before the change, once it has come.
   results: List<Result> = [],
   replies: List<Reply> = [],
   requests: List<Request> = [],
@@ -206,6 +211,11 @@ fn check_analogy(block: Str, followed: Cutting) {
 fn Scrapbook.read(edit self, block: Str) {
   if block.starts_with("== WEEK") {
     expect block.starts_with("== WEEK {@cuttings.size + 1} OF 12: {@subscribers} SUBSCRIBERS =")
+    expect @has_changed == (0 < @change_week <= @cuttings.size + 1)
+  } else if block == "-- Stop press --" {
+    expect not @has_changed and @cuttings.size + 1 == @change_week and @subscribers >= 200
+    @has_changed = true
+    @former_results = replace(edit @results, [])
   } else if block.starts_with("Dear Neighbor,") {
     expect @requests.size == @cuttings.size
     @requests.push(read_request(block))
@@ -357,12 +367,24 @@ fn Scrapbook.check_reproaches(self, blocks: [Text]) {
   }
 }
 
-fn read_secret(block: Str) -> Secret {
-  Secret {
-    chief: detail_meant(between(block, "What matters here is whether ", ".")),
-    second: detail_meant(between(block, "After that, whether ", " and ")),
-    third: detail_meant(between(block, " and whether ", ".")),
+// Reads the three details that Mrs. Abbott names after the words `lead`.
+fn read_secret(block: Str, lead: Str) -> Secret {
+  told = between(block, lead, "Nobody cares about the rest.")
+  secret = Secret {
+    chief: detail_meant(between(told, " whether ", ".")),
+    second: detail_meant(between(told, "After that, whether ", " and ")),
+    third: detail_meant(between(told, " and whether ", ".")),
   }
+
+  expect Set.of([secret.chief, secret.second, secret.third]).size == 3
+  secret
+}
+
+// The second mind follows from the first, which judged all that came before the change.
+fn Scrapbook.check_change(self, was: Secret, now: Secret) {
+  ignored = [1, 2, 3, 4, 5].filter(at => at != was.chief and at != was.second and at != was.third)
+  expect now == Secret { chief: ignored[Int(@town % 2)], second: was.chief, third: was.second }
+  for result in @former_results { was.check_result(result) }
 }
 
 // Returns the right advice's position in `advice_words`.
@@ -393,8 +415,12 @@ fn every_case() -> List<List<Text>> {
 
 fn Scrapbook.check_last_word(self, blocks: [Text]) {
   [totals, confession, send_off] = blocks.last_items(3) else panic("the last page is short")
-  secret = read_secret(confession)
-  expect Set.of([secret.chief, secret.second, secret.third]).size == 3
+  lead = if @has_changed { "Since the new minister, it is" } else { "What matters here is" }
+  secret = read_secret(confession, lead)
+  if @has_changed {
+    @check_change(read_secret(confession, "What mattered here was"), secret)
+  }
+
   for result in @results { secret.check_result(result) }
 
   served = every_case().count(tags => {
@@ -409,8 +435,9 @@ fn Scrapbook.check_last_word(self, blocks: [Text]) {
   expect @subscribers < 200 or @cuttings.size == 12
 }
 
-fn audit(town: u64, seed: u64) -> Scrapbook {
-  var desk = Desk.new(town), book = Scrapbook {}, rng = random.new(seed)
+fn audit(town: u64, change_week: ChangeWeek, seed: u64) -> Scrapbook {
+  var desk = Desk.new(town, change_week), book = Scrapbook { town, change_week }
+  var rng = random.new(seed)
   for block in blocks_of(desk.greeting()) { book.read(block) }
   while desk.is_open() {
     if book.quoted is none {
@@ -425,16 +452,26 @@ fn audit(town: u64, seed: u64) -> Scrapbook {
   book
 }
 
-test "what's printed keeps to the rules, whatever the player does" (town: u64, seed: u64) {
-  _ = audit(town, seed)
+test "what's printed keeps to the rules, whatever the player does" (
+  town: u64,
+  change_week: ChangeWeek,
+  seed: u64,
+) {
+  _ = audit(town, change_week, seed)
 }
 
 test "the audit meets exceptions, withdrawals and whole seasons" {
-  books = List.filled_by(40, seed => audit(u64(seed), u64(seed)))
+  books = List.filled_by(40, seed => audit(u64(seed), 0, u64(seed)))
   expect books.sum(book => book.exceptions.size) > 40
   expect books.any(book => book.cuttings.any(cutting => cutting.is_withdrawn))
   expect books.any(book => book.replies.any(reply => reply.said == :silence))
   expect books.any(book => book.cuttings.size == 12)
   expect books.any(book => book.subscribers < 200) and books.any(book => book.subscribers >= 200)
   expect Set.of(books.flat_map(book => book.results.filter_map(it => it.blamed))).size == 10
+}
+
+test "the audit meets seasons that see the change, and seasons that end too soon" {
+  books = List.filled_by(44, seed => audit(u64(seed), 2 + seed % 11, u64(seed)))
+  expect books.count(book => book.has_changed) > 10
+  expect books.any(book => not book.has_changed and book.cuttings.size + 1 == book.change_week)
 }
