@@ -20,10 +20,12 @@ pub fn Column.rule(self) -> Rule {
 }
 
 // A distinction names a fact of the new case that the quoted one lacks.
-pub type Defense = distinction(Fact) | withdrawal | silence
+pub type Defense = distinction(Fact) | withdrawal | silence | changed_times
 
 // The answer to a complaint that quoted the column at `cited` against the one at `challenged`. It's
-// about the rule, so it also reaches other columns that state the same one.
+// about the rule, so it also reaches other columns that state the same one. A plea that times have
+// changed is different: it's about `cited` alone, and needs no complaint, so its `challenged` is
+// just the latest column at the time.
 pub data Reply { rule: Rule, cited: Size, challenged: Size, defense: Defense }
 
 pub type Archive { pub readonly columns: List<Column> = [], pub readonly replies: List<Reply> = [] }
@@ -34,13 +36,13 @@ pub type Archive { pub readonly columns: List<Column> = [], pub readonly replies
   claim every method { @replies.size >= (old @replies).size }
   claim every method { @replies[..(old @replies).size] == old @replies }
 
-// The reply answers a fair accusation, and any distinction that it draws is real.
+// Unless it's a plea, the reply answers a fair accusation. Any distinction that it draws is real.
 spec fn is_sound(reply: Reply, columns: [Column]) -> Bool {
-  if not (reply.cited < reply.challenged < columns.size) { return false }
+  if not (reply.cited <= reply.challenged < columns.size) { return false }
   earlier = columns[reply.cited]
   later = columns[reply.challenged]
   reply.rule == earlier.rule()
-    and is_fair_accusation(earlier, later)
+    and (reply.defense is :changed_times or is_fair_accusation(earlier, later))
     and if reply.defense is :distinction(fact) {
       later.letter.situation.has(fact) and not earlier.letter.situation.has(fact)
     }
@@ -62,6 +64,10 @@ pub spec fn was_taken_back(archive: Archive, at: Int) -> Bool {
   any reply in archive.replies {
     reply.defense is :withdrawal and is_about(reply, archive, at) and at < reply.challenged
   }
+}
+
+pub spec fn was_outdated(archive: Archive, at: Int) -> Bool {
+  any reply in archive.replies { reply.defense is :changed_times and reply.cited == at }
 }
 
 // A difference that was once accepted also lies between the column's case and this one.
@@ -111,7 +117,7 @@ pub fn Archive.publish(edit self, take column: Column) {
   claim every at, earlier in old @columns {
     if earlier.letter.situation == (old column).letter.situation
         and earlier.advice != (old column).advice {
-      @is_departure(at) or was_taken_back(old self, at)
+      @is_departure(at) or was_taken_back(old self, at) or was_outdated(old self, at)
     }
   }
 
@@ -139,24 +145,42 @@ pub fn Archive.is_withdrawn(self, at: Int) -> Bool {
   @replies.any(reply => reply.withdraws(@columns[at], at))
 }
 
-// Whether the column at `at` is neither withdrawn nor distinguished from this situation.
+pub fn Archive.is_outdated(self, at: Int) -> Bool {
+  claim result == was_outdated(self, at)
+
+  @replies.any(reply => reply.defense is :changed_times and reply.cited == at)
+}
+
+// Whether the column has been withdrawn or outdated. The town treats the two alike.
+pub fn Archive.is_retired(self, at: Int) -> Bool {
+  require 0 <= at < @columns.size
+  claim result == (was_taken_back(self, at) or was_outdated(self, at))
+
+  @is_withdrawn(at) or @is_outdated(at)
+}
+
+// Whether the column at `at` is neither retired nor distinguished from this situation.
 pub fn Archive.stands(self, at: Int, situation: Situation) -> Bool {
   require 0 <= at < @columns.size
-  claim result == not (was_taken_back(self, at) or was_distinguished(self, at, situation))
+  claim result
+    == not (was_taken_back(self, at)
+      or was_outdated(self, at)
+      or was_distinguished(self, at, situation))
 
   // No explanation takes away the advice from the very case that it was given for.
-  claim if situation == @columns[at].letter.situation { result == not @is_withdrawn(at) }
+  claim if situation == @columns[at].letter.situation { result == not @is_retired(at) }
 
-  not @is_withdrawn(at) and not @replies.any(reply => reply.excepts(@columns[at], situation))
+  not @is_retired(at) and not @replies.any(reply => reply.excepts(@columns[at], situation))
 }
 
 // Whether the latest column departs from the one at `at`, and no reply has dealt with that.
 pub fn Archive.is_departure(self, at: Int) -> Bool {
-  // There are just three excuses for a change of tune.
+  // There are just four excuses for a change of tune.
   claim if 0 <= at < @columns.size - 1 {
     result
       == (is_fair_accusation(@columns[at], @columns[@columns.size - 1])
         and not was_taken_back(self, at)
+        and not was_outdated(self, at)
         and not was_distinguished(self, at, @columns[@columns.size - 1].letter.situation)
         and not was_ignored_this_week(self, at))
   }
@@ -169,7 +193,7 @@ pub fn Archive.is_departure(self, at: Int) -> Bool {
   claim if result {
     0 <= at < @columns.size - 1
       and is_fair_accusation(@columns[at], @columns[@columns.size - 1])
-      and not @is_withdrawn(at)
+      and not @is_retired(at)
   }
 
   latest = @columns.size - 1
@@ -276,9 +300,23 @@ pub fn Archive.withdraw(edit self, cited: Size) {
 pub fn Archive.keep_silent(edit self, cited: Size) {
   proved require @is_departure(cited)
   claim has_one_more_reply(old self, self, cited, :silence)
-  claim not @is_withdrawn(cited) and not @is_departure(cited)
+  claim not @is_retired(cited) and not @is_departure(cited)
 
   @replies.push(@reply(cited, :silence))
+}
+
+// Records that times have changed since this column. That settles any complaint about it.
+pub fn Archive.outdate(edit self, cited: Size) {
+  require cited < @columns.size
+  claim has_one_more_reply(old self, self, cited, :changed_times)
+
+  // Every other column stands as it did, even one that states the same rule.
+  claim every at in 0..@columns.size {
+    @is_retired(at) == (at == cited or (old self).is_retired(at))
+      and @is_departure(at) == (at != cited and (old self).is_departure(at))
+  }
+
+  @replies.push(@reply(cited, :changed_times))
 }
 
 fn Archive.reply(self, cited: Size, defense: Defense) -> Reply {

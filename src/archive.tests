@@ -102,3 +102,20 @@ test "a rule that's withdrawn and stated afresh can be quoted afresh" {
   archive.publish(column(promised, :quiet_word, :gossip))
   expect archive.complaint() == 2
 }
+
+test "an outdated column is never quoted again, though another with its rule is" {
+  var archive = archive_of([abbott(), abbott(), column(hard_up, :let_go, :hardship)])
+  archive.outdate(0)
+  expect archive.complaint() == 1 and not archive.is_retired(1)
+  archive.outdate(1)
+  expect archive.complaint() is none
+  archive.publish(column(promised, :quiet_word, :trouble))
+  expect archive.complaint() is none
+}
+
+test "an exception outlives the outdating of either column" {
+  var archive = archive_of([abbott(), abbott(), column(hard_up, :let_go, :hardship)])
+  expect archive.distinguish(0, :hardship)
+  archive.outdate(each(0, 2))
+  expect archive.stands(1, promised) and not archive.stands(1, hard_up)
+}

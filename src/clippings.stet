@@ -22,10 +22,21 @@ pub fn ruling(column: Column) -> Text {
   "{capitalized(column.advice.words)}, because {column.rule().fact.clause}."
 }
 
+// The word that marks a column that no longer stands.
+pub fn retirement(archive: Archive, at: Size) -> Str? {
+  if archive.is_withdrawn(at) {
+    "withdrawn"
+  } else if archive.is_outdated(at) {
+    "outdated"
+  } else {
+    none
+  }
+}
+
 pub fn clipping(archive: Archive, at: Size) -> Text {
   column = archive.columns[at]
   letter = column.letter
-  mark = if archive.is_withdrawn(at) { " (withdrawn)" } else { "" }
+  mark = if retirement(archive, at) is some(word) { " ({word})" } else { "" }
   lines = [
     "{number(at)}{mark}. To {letter.writer}, about {letter.scene.subject}.",
     tags(letter.situation),
@@ -96,6 +107,9 @@ pub fn reception(archive: Archive, complaint: Complaint, reply: Reply) -> Text {
         + "{complaint.writer} is gracious about it, at length. {earlier.letter.writer} is not."
     }
     :silence => "You say nothing. {complaint.writer} repeats your silence all over town."
+    :changed_times => {
+      "{complaint.writer} sighs. \"Well, times have changed.\" {number(reply.cited)} is marked outdated."
+    }
   }
 }
 

@@ -40,3 +40,10 @@ test "a withdrawn column is marked" {
   expect reception(archive, complaint, archive.replies[0]).starts_with("You withdraw No. 1,")
   expect clipping(archive, 0).starts_with("  | No. 1 (withdrawn). To Mrs. Abbott")
 }
+
+test "an outdated column is marked, and reads as it did" {
+  var archive = challenged()
+  archive.outdate(0)
+  expect clipping(archive, 0) == clipping(challenged(), 0).replace("No. 1.", "No. 1 (outdated).")
+  expect clipping(archive, 1) == clipping(challenged(), 1)
+}

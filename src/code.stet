@@ -1,7 +1,7 @@
 // The code of local manners: an article for each rule that the column has stated, with all that has
 // been said about it since.
 import ./archive { Archive, Reply, Rule }
-import ./clippings { number }
+import ./clippings { number, retirement }
 import ./maxims { maxim }
 import ./page { hanging, heading, indented, spaced }
 
@@ -24,7 +24,7 @@ fn article(archive: Archive, article_number: Int, rule: Rule) -> Text {
     if column.rule() == rule { sources.push(at) }
   }
 
-  standing = sources.filter(at => not archive.is_withdrawn(at))
+  standing = sources.filter(at => not archive.is_retired(at))
   mark = if standing.is_empty() { " (repealed)" } else { "" }
   title = "Article {article_number}{mark}. Where {rule.fact.clause}, {rule.advice.words}."
   authorities = sources.map(at => citation(archive, at)).join(", ")
@@ -41,11 +41,11 @@ fn article(archive: Archive, article_number: Int, rule: Rule) -> Text {
 }
 
 fn citation(archive: Archive, at: Size) -> Text {
-  mark = if archive.is_withdrawn(at) { ", withdrawn" } else { "" }
+  mark = if retirement(archive, at) is some(word) { ", {word}" } else { "" }
   "{archive.columns[at].letter.writer} ({number(at)}{mark})"
 }
 
-// `standing` has the columns that state the reply's rule and haven't been withdrawn.
+// `standing` has the columns that state the reply's rule and haven't been withdrawn or outdated.
 fn note(archive: Archive, reply: Reply, standing: [Size]) -> Text {
   advice = archive.columns[reply.challenged].advice
   departure = "{citation(archive, reply.challenged)} was told \"{advice.words}.\""
@@ -57,5 +57,6 @@ fn note(archive: Archive, reply: Reply, standing: [Size]) -> Text {
     }
     :withdrawal => "Taken back when {departure}"
     :silence => "Yet {departure} No difference from {number(reply.cited)} was shown."
+    :changed_times => "Times have changed since {number(reply.cited)}."
   }
 }

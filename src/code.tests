@@ -71,3 +71,33 @@ test "a departure that was explained to one accuser isn't called unexplained" {
       + "No difference from No. 2 was shown."
   )
 }
+
+test "an outdated column is marked wherever it's cited, and repeals an article that has no other" {
+  var archive = challenged()
+  archive.keep_silent(0)
+  archive.outdate(1)
+  code = flat_code(archive)
+  expect code.contains("Article 1. Where") and code.contains("- Yet Mr. Fenn (No. 2, outdated) was")
+  expect code.contains("Article 2 (repealed). Where")
+  expect code.ends_with("So told to Mr. Fenn (No. 2, outdated). - Times have changed since No. 2.")
+}
+
+test "an outdated column no longer defies an exception" {
+  var archive = challenged()
+  expect archive.distinguish(0, :hardship)
+  archive.publish(column(hard_up, :foot_down, :promise))
+  archive.outdate(2)
+  expect not flat_code(archive).contains("But see")
+}
+
+test "an outdated column whose rule is taken back is marked withdrawn, and keeps its note" {
+  stated = column(promised, :foot_down, :promise)
+  var archive = archive_of([stated, stated, column(hard_up, :let_go, :hardship)])
+  archive.outdate(0)
+  expect not flat_code(archive).contains("repealed")
+  archive.withdraw(1)
+  expect flat_code(archive).contains(
+    "So told to Mrs. Abbott (No. 1, withdrawn), Mrs. Abbott (No. 2, withdrawn). "
+      + "- Times have changed since No. 1. - Taken back when Mrs. Abbott (No. 3)"
+  )
+}

@@ -46,6 +46,7 @@ pub fn Event.gain(self) -> Int {
       :distinction(_) => 0
       :withdrawal => -5
       :silence => -10
+      :changed_times => 5
     }
     :rejected(_, _) => -5
     :reported(report) => match report.outcome {
@@ -60,6 +61,7 @@ pub fn Event.gain(self) -> Int {
 spec fn worth(event: Event) -> Int {
   match event {
     :reported(Report { outcome: :well, .. }) => 10
+    :replied(_, Reply { defense: :changed_times, .. }) => 5
     :printed(_) | :mind_changed | :replied(_, Reply { defense: :distinction(_), .. }) => 0
     :reported(Report { outcome: :badly(_), .. }) => -5
     :rejected(_, _) | :replied(_, Reply { defense: :withdrawal, .. }) => -5
@@ -373,7 +375,7 @@ fn reports(edit post: Post, archive: Archive, town: Town) -> List<Event> {
 fn is_likely_reader(scene: Scene, situation: Situation, archive: Archive) -> Bool {
   at = closest(archive, situation) else return false
   same_story = archive.columns.find_where(column => column.letter.scene == scene) else return true
-  at == same_story or archive.is_withdrawn(same_story)
+  at == same_story or archive.is_retired(same_story)
 }
 
 fn follow(letter: Letter, did_ask: Bool, followed: Size, archive: Archive, town: Town) -> Event {

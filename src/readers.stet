@@ -1,5 +1,5 @@
 // How a reader with a trouble of their own picks an old column to follow.
-import ./archive { Archive, Column, was_distinguished, was_taken_back }
+import ./archive { Archive, Column, was_distinguished, was_outdated, was_taken_back }
 import ./situation { Detail, Situation, differ }
 
 // Sharing a column's stated reason counts for this much more than sharing any other detail.
@@ -25,12 +25,12 @@ pub fn closest(archive: Archive, situation: Situation) -> Size? {
   claim (result is none) == every at in 0..count { not is_usable(archive, at, situation) }
   claim if result is some(chosen) { is_closest(archive, chosen, situation, count) }
 
-  // Nobody follows advice that hasn't been printed, or has been taken back.
-  claim if result is some(chosen) { chosen < count and not archive.is_withdrawn(chosen) }
+  // Nobody follows advice that hasn't been printed, or has been taken back or outdated.
+  claim if result is some(chosen) { chosen < count and not archive.is_retired(chosen) }
 
   // A reader whose very case has been answered is never sent to some other case.
   claim every at in 0..count {
-    if archive.columns[at].letter.situation == situation and not archive.is_withdrawn(at) {
+    if archive.columns[at].letter.situation == situation and not archive.is_retired(at) {
       result is some(chosen) and archive.columns[chosen].letter.situation == situation
     }
   }
@@ -70,6 +70,7 @@ spec fn is_usable(archive: Archive, at: Int, reader: Situation) -> Bool {
   0 <= at < archive.columns.size
     and points(archive.columns[at], reader) >= 4
     and not was_taken_back(archive, at)
+    and not was_outdated(archive, at)
     and not was_distinguished(archive, at, reader)
 }
 

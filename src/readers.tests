@@ -45,3 +45,11 @@ test "readers respect exceptions and withdrawals" {
   if each(true, false) { expect archive.distinguish(0, :hardship) } else { archive.withdraw(0) }
   expect closest(archive, reader) == 1
 }
+
+test "readers pass over an outdated column, even in its very case, and follow others like it" {
+  var archive = archive_of([abbott(), abbott()])
+  archive.outdate(1)
+  expect closest(archive, promised) == 0
+  archive.outdate(0)
+  expect closest(archive, promised) is none
+}
