@@ -118,3 +118,7 @@ pub fn rejection(archive: Archive, complaint: Complaint, detail: Detail) -> Text
   "{complaint.writer} taps the clipping. \"That is no difference at all. It says "
     + "'{earlier.situation.fact(detail).tag}' for {earlier.writer} too.\""
 }
+
+pub fn rebuff(complaint: Complaint) -> Text {
+  "{complaint.writer} is not having it. \"Times have nothing to do with {number(complaint.cited)}.\""
+}

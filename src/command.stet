@@ -8,6 +8,7 @@ pub type Command =
   | advice_and_detail(Advice, Detail)
   | withdraw
   | keep_silent
+  | times(Int)
   | code
   | columns
   | read(Int)
@@ -27,6 +28,7 @@ pub fn detail_key(detail: Detail) -> Text { "{Int(detail) + 1}" }
 pub fn parse(line: Str) -> Command? {
   lower = line.trim().lower_ascii()
   if lower.strip_prefix("read") is some(number) { return :read(try number.trim().to_int()) }
+  if lower.strip_prefix("times") is some(number) { return :times(try number.trim().to_int()) }
 
   typed = lower.words().list().join("")
   match typed {
@@ -55,25 +57,27 @@ test "choices and commands" {
   expect parse(" 6 ") == :detail(:gossip)
   expect parse(each("C 3", "c3")) == :advice_and_detail(:foot_down, :promise)
   expect parse("Read 12") == :read(12)
+  expect parse(each("Times 3", "times3")) == :times(3)
   expect parse("code") == :code
   expect parse("") == :look
 }
 
 test "anything else means nothing" {
   expect parse(each("d", "0", "7", "a7", "ab", "3a", "read", "read x", "cod", "é")) is none
-  expect parse("read 99999999999999999999") is none
+  expect parse(each("times", "times x", "time 1", "t 1", "t1")) is none
+  expect parse(each("read", "times") + " 99999999999999999999") is none
 }
 
 test "asking for two columns doesn't ask for a third" { expect parse("read 1 2") is none }
 
 test "a number is only ever one that was typed" (numbers: List<u8>) {
-  (word, gap) = (each("", "b", "read"), each(" ", "\t "))
+  (word, gap) = (each("", "b", "read", "times"), each(" ", "\t "))
   understood: Int? = match parse(word + gap + numbers.map(it => "{it}").join(gap)) {
-    some(:read(number)) => number
+    some(:read(number)) | some(:times(number)) => number
     some(:detail(detail)) | some(:advice_and_detail(_, detail)) => Int(detail) + 1
     else => none
   }
 
-  is_meaningful = numbers is [number] and (word == "read" or 1 <= number <= 6)
+  is_meaningful = numbers is [number] and (word is "read" | "times" or 1 <= number <= 6)
   expect understood == if is_meaningful { Int(numbers[0]) } else { none }
 }

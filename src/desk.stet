@@ -43,6 +43,8 @@ const help = """
   1 to 6     Name a detail, as your reason or as the difference between cases.
   b3         Give advice and its reason at once.
   w, s       Meet a complaint by withdrawing the old column, or with silence.
+  times 3    Once the town has changed its mind, say that No. 3 was right
+             before and is wrong now. If you're mistaken, it costs you.
   code       Print the code of manners so far.
   columns    Print all your columns. To see a letter too, type read 2.
   look       Show again what's waiting for you.
@@ -85,6 +87,7 @@ pub fn Desk.respond(edit self, line: Str) -> Text {
     }
     :withdraw => return @answer(:withdraw)
     :keep_silent => return @answer(:keep_silent)
+    :times(number) => return @plead(number.checked_sub(1))
     :look => return @waiting()
     :quit => return @resign()
     :help => help
@@ -123,6 +126,13 @@ fn Desk.answer(edit self, answer: Answer) -> Text {
   @narrate(events)
 }
 
+fn Desk.plead(edit self, column: Int?) -> Text {
+  at = column else return @puzzled()
+  if not @game.can_plead(at) { return @puzzled() }
+  events = @game.plead(at)
+  @narrate(events)
+}
+
 fn Desk.narrate(edit self, events: [Event]) -> Text {
   archive = @game.paper.archive
   var blocks = List<Text>()
@@ -132,6 +142,7 @@ fn Desk.narrate(edit self, events: [Event]) -> Text {
       :printed(at) => "The Bugle goes to press.\n" + clippings.clipping(archive, at)
       :replied(complaint, reply) => paragraph(clippings.reception(archive, complaint, reply))
       :rejected(complaint, detail) => paragraph(clippings.rejection(archive, complaint, detail))
+      :rebuffed(complaint) => paragraph(clippings.rebuff(complaint))
       :reported(report) => result_letter(archive, report, @outcomes_shown)
       :mind_changed => stop_press
     }
@@ -140,8 +151,13 @@ fn Desk.narrate(edit self, events: [Event]) -> Text {
     if event is :reported(report) { @outcomes_shown.push(report.outcome) }
   }
 
-  is_same_complaint = events is [:rejected(_, _)] and @is_open()
-  blocks.push(if is_same_complaint { @question() } else { @waiting() })
+  is_same_question = match events {
+    [:rejected(_, _)] | [:rebuffed(_)] => @is_open()
+    [:replied(_, _)] => @game.stage is :advising(_)  // With no mail, it's still the same letter.
+    else => false
+  }
+
+  blocks.push(if is_same_question { @question() } else { @waiting() })
   spaced(blocks)
 }
 

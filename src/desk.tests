@@ -69,3 +69,34 @@ test "whoever shares a bedroom under a mother-in-law's portrait isn't a Miss" {
   week = desk.respond("3").cut_text("WEEK 3").1 else panic("the week didn't end")
   expect week.contains("My mother-in-law") and not week.contains("-- Miss ")
 }
+
+// Plays these lines in town 7, which changes its mind before week 2. There, "a4" is right for the
+// first letter before the change, and wrong for it after.
+fn after_change(lines: Str) -> Desk {
+  var desk = Desk.new(7, change_week: 2)
+  for line in lines.words() { _ = desk.respond(line) }
+  desk
+}
+
+test "a plea leaves the letter, and any advice that awaits its reason, as they were" {
+  var desk = after_change(each("a4 b", "c1 b"))
+  stage = copy desk.game.stage
+  expect desk.respond("times 1").starts_with("Mr. Grimsby ")
+  expect desk.game.stage == stage and not desk.respond("look").contains("Stop press")
+  expect desk.respond("2").contains("| Have a quiet word, because ")
+}
+
+test "there's no plea for a column that came after the change, or never came" {
+  var desk = after_change("a4 a2")
+  before = desk.waiting()
+  expect desk.respond("times {each(-1, 0, 2, 3, Int.min_value(), Int.max_value())}")
+    .starts_with(puzzlement)
+  expect desk.waiting() == before
+}
+
+test "there's no plea for a withdrawn column, or in a town that never changes" {
+  var desk = after_change("a4 c4 w"), steady = Desk.new(7, change_week: 0)
+  expect desk.game.stage is :advising(_) and desk.respond("times 1").starts_with(puzzlement)
+  _ = steady.respond("a4")
+  expect steady.respond("times 1").starts_with(puzzlement)
+}

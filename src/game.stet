@@ -14,11 +14,13 @@ pub const season_weeks = 12
 pub const first_subscribers = 300
 pub const fewest_subscribers = 200  // Below this, the editor drops the column.
 const readers_per_week = 2
+const editor = "Mr. Grimsby"
 
 // The town changes its mind just before this week's letter is chosen. It never does if this is 0.
 pub type ChangeWeek = Int where it == 0 or 2 <= it <= season_weeks, "must be from 2 to 12, or 0"
 pub const usual_change_week: ChangeWeek = 7
 
+// The editor stands in as the writer when he hears a plea that nobody has asked for.
 pub data Complaint { writer: Text, cited: Size }
 
 pub type Ending = finished | dropped
@@ -33,6 +35,7 @@ pub type Event =
   | printed(Size)
   | replied(Complaint, Reply)
   | rejected(Complaint, Detail)
+  | rebuffed(Complaint)  // A plea that times have changed was refused.
   | reported(Report)
   | mind_changed
 
@@ -49,6 +52,7 @@ pub fn Event.gain(self) -> Int {
       :changed_times => 5
     }
     :rejected(_, _) => -5
+    :rebuffed(_) => -10
     :reported(report) => match report.outcome {
       :well => 10
       :badly(_) => -5
@@ -65,7 +69,7 @@ spec fn worth(event: Event) -> Int {
     :printed(_) | :mind_changed | :replied(_, Reply { defense: :distinction(_), .. }) => 0
     :reported(Report { outcome: :badly(_), .. }) => -5
     :rejected(_, _) | :replied(_, Reply { defense: :withdrawal, .. }) => -5
-    :replied(_, Reply { defense: :silence, .. }) => -10
+    :rebuffed(_) | :replied(_, Reply { defense: :silence, .. }) => -10
     :reported(Report { outcome: :terribly(_), .. }) => -15
   }
 }
@@ -299,6 +303,36 @@ pub fn Game.answer(edit self, answer: Answer) -> List<Event> {
   // Whoever complained is still waiting for a real difference.
   if not (event is :rejected(_, _) and stage is :defending(_)) { @stage = stage }
   events
+}
+
+// Whether the player can say just now that times have changed since the column at `at`.
+pub fn Game.can_plead(self, at: Int) -> Bool {
+  @stage is :advising(_)
+    and @paper.former_town is not none
+    and 0 <= at < @paper.change_week - 1
+    and not @paper.archive.is_retired(at)
+}
+
+// Says that times have changed since the column at `at`, and returns what comes of it.
+pub fn Game.plead(edit self, at: Size) -> List<Event> {
+  require @can_plead(at)
+
+  event = @paper.hear_plea(Complaint { writer: editor, cited: at })
+  @paper.subscribers += event.gain()
+  if @paper.subscribers < fewest_subscribers { @stage = :over(:dropped) }
+  [event]
+}
+
+fn Paper.hear_plea(edit self, complaint: Complaint) -> Event {
+  former = @former_town else panic("times haven't changed")
+  column = @archive.columns[complaint.cited]
+  case = column.letter.situation
+  if column.advice != former.best_advice(case) or column.advice == @town.best_advice(case) {
+    return :rebuffed(complaint)
+  }
+
+  @archive.outdate(complaint.cited)
+  :replied(complaint, @archive.replies[@archive.replies.size - 1])
 }
 
 fn settle(edit archive: Archive, complaint: Complaint, answer: Answer) -> Event {

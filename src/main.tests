@@ -134,3 +134,239 @@ test "the town usually changes its mind before week 7, and resigning tells neith
 
     """
 }
+
+test "Mr. Grimsby accepts a plea for a column that has been overtaken, once" with scenarios {
+  expect second_act(7, "--change 2", "a4\ntimes 2\nt\ntimes 1\ntimes 1\ncolumns\nquit\n") == """
+    -- Stop press --
+
+    A new minister has come to Tuttle Falls, and has preached for two hours. "The
+    town has changed its mind about what matters," says Mr. Grimsby, "but it still
+    has your old clippings. If one was right then and is wrong now, say so." (To
+    say so of No. 1, type times 1.)
+
+    == WEEK 2 OF 12: 330 SUBSCRIBERS =============================================
+
+        Dear Neighbor,
+        I lent Fay my good casserole dish, and I have just seen a fern in it.
+        Until now she has always sent things home washed. She swore she would have
+        it back by Tuesday. Things are hard for her just now. The bank has been
+        writing. I am not beholden to her for so much as an egg. It is the talk of
+        the town, and people go quiet when I enter the bakery.
+            -- Mrs. Lum
+
+    What do you advise Mrs. Lum?
+      a  Let it go
+      b  Have a quiet word
+      c  Put your foot down
+
+    The typesetter can't use that here. (Type help for the commands.)
+
+    What do you advise Mrs. Lum?
+      a  Let it go
+      b  Have a quiet word
+      c  Put your foot down
+
+    The typesetter can't use that here. (Type help for the commands.)
+
+    What do you advise Mrs. Lum?
+      a  Let it go
+      b  Have a quiet word
+      c  Put your foot down
+
+    Mr. Grimsby sighs. "Well, times have changed." No. 1 is marked outdated.
+        (+5 subscribers)
+
+    What do you advise Mrs. Lum?
+      a  Let it go
+      b  Have a quiet word
+      c  Put your foot down
+
+    The typesetter can't use that here. (Type help for the commands.)
+
+    What do you advise Mrs. Lum?
+      a  Let it go
+      b  Have a quiet word
+      c  Put your foot down
+
+      | No. 1 (outdated). To Mrs. Abbott, about the ladder.
+      | [borrowing, a habit, a promise, hard times, favor owed, private]
+      | Let it go, because they are having a hard time. Do not present a bill at a
+      | shipwreck.
+
+    What do you advise Mrs. Lum?
+      a  Let it go
+      b  Have a quiet word
+      c  Put your foot down
+
+    == THE TUTTLE FALLS CODE OF MANNERS ==========================================
+
+    Article 1 (repealed). Where they are having a hard time, let it go.
+        "Do not present a bill at a shipwreck."
+        So told to Mrs. Abbott (No. 1, outdated).
+        - Times have changed since No. 1.
+
+    == THE LAST WORD =============================================================
+
+    You leave the Bugle with 335 subscribers. Of the 96 troubles that a person can
+    have in Tuttle Falls, your columns give the right advice for 0.
+
+    To play this town again, use --town 7 --change 2.
+
+    """
+}
+
+test "Mr. Grimsby refuses a plea for a column that's still right, and the advice is kept"
+    with scenarios {
+  expect second_act(3, "--change 2", "c5\nb\ntimes 1\nquit\n") == """
+    -- Stop press --
+
+    A new minister has come to Tuttle Falls, and has preached for two hours. "The
+    town has changed its mind about what matters," says Mr. Grimsby, "but it still
+    has your old clippings. If one was right then and is wrong now, say so." (To
+    say so of No. 1, type times 1.)
+
+    == WEEK 2 OF 12: 330 SUBSCRIBERS =============================================
+
+        Dear Neighbor,
+        Irene borrowed my black hat for a funeral and has since been wearing it to
+        be happy in. She has never held on to my things before. She promised I
+        would have it as soon as the man was buried. She is thriving, and has
+        ordered a second television. I owe her a good turn, since she fed my hens
+        for a whole winter. The whole town is following it, and the mailman asks
+        for news.
+            -- Mrs. Yoder
+
+    What do you advise Mrs. Yoder?
+      a  Let it go
+      b  Have a quiet word
+      c  Put your foot down
+
+    Which detail decided it? "Have a quiet word, because..."
+      1  it is a matter of borrowing
+      2  it is the first time
+      3  a promise was made
+      4  they are doing nicely
+      5  you owe them a favor
+      6  the whole town knows
+
+    Mr. Grimsby is not having it. "Times have nothing to do with No. 1."
+        (-10 subscribers)
+
+    Which detail decided it? "Have a quiet word, because..."
+      1  it is a matter of borrowing
+      2  it is the first time
+      3  a promise was made
+      4  they are doing nicely
+      5  you owe them a favor
+      6  the whole town knows
+
+    == THE TUTTLE FALLS CODE OF MANNERS ==========================================
+
+    Article 1. Where you owe them nothing, put your foot down.
+        "Who owes nothing need swallow nothing."
+        So told to Mrs. Abbott (No. 1).
+
+    == THE LAST WORD =============================================================
+
+    You leave the Bugle with 320 subscribers. Of the 96 troubles that a person can
+    have in Tuttle Falls, your columns give the right advice for 29.
+
+    To play this town again, use --town 3 --change 2.
+
+    """
+}
+
+test "refused pleas can end a season, and Mrs. Abbott tells both minds" with scenarios {
+  expect second_act(7, "--change 2", "c1\ntimes 1\ntimes 1\ntimes 1\ntimes 1\ntimes 1\ntimes 1\n")
+    == """
+      -- Stop press --
+
+      A new minister has come to Tuttle Falls, and has preached for two hours. "The
+      town has changed its mind about what matters," says Mr. Grimsby, "but it still
+      has your old clippings. If one was right then and is wrong now, say so." (To
+      say so of No. 1, type times 1.)
+
+      == WEEK 2 OF 12: 255 SUBSCRIBERS =============================================
+
+          Dear Neighbor,
+          I lent Fay my good casserole dish, and I have just seen a fern in it. It
+          is the third dish of mine to go into that house and not come out. Nothing
+          was said about returning it. I did not think it needed saying. Things are
+          hard for her just now. The bank has been writing. I am not beholden to her
+          for so much as an egg. It is the talk of the town, and people go quiet
+          when I enter the bakery.
+              -- Mrs. Lum
+
+      What do you advise Mrs. Lum?
+        a  Let it go
+        b  Have a quiet word
+        c  Put your foot down
+
+      Mr. Grimsby is not having it. "Times have nothing to do with No. 1."
+          (-10 subscribers)
+
+      What do you advise Mrs. Lum?
+        a  Let it go
+        b  Have a quiet word
+        c  Put your foot down
+
+      Mr. Grimsby is not having it. "Times have nothing to do with No. 1."
+          (-10 subscribers)
+
+      What do you advise Mrs. Lum?
+        a  Let it go
+        b  Have a quiet word
+        c  Put your foot down
+
+      Mr. Grimsby is not having it. "Times have nothing to do with No. 1."
+          (-10 subscribers)
+
+      What do you advise Mrs. Lum?
+        a  Let it go
+        b  Have a quiet word
+        c  Put your foot down
+
+      Mr. Grimsby is not having it. "Times have nothing to do with No. 1."
+          (-10 subscribers)
+
+      What do you advise Mrs. Lum?
+        a  Let it go
+        b  Have a quiet word
+        c  Put your foot down
+
+      Mr. Grimsby is not having it. "Times have nothing to do with No. 1."
+          (-10 subscribers)
+
+      What do you advise Mrs. Lum?
+        a  Let it go
+        b  Have a quiet word
+        c  Put your foot down
+
+      Mr. Grimsby is not having it. "Times have nothing to do with No. 1."
+          (-10 subscribers)
+
+      == THE TUTTLE FALLS CODE OF MANNERS ==========================================
+
+      Article 1. Where it is a matter of borrowing, put your foot down.
+          "What is lent is not left in a will."
+          So told to Mrs. Abbott (No. 1).
+
+      == THE LAST WORD =============================================================
+
+      You leave the Bugle with 195 subscribers. Of the 96 troubles that a person can
+      have in Tuttle Falls, your columns give the right advice for 16.
+
+      Mrs. Abbott catches you on the steps. "I could have told you, dear. What
+      mattered here was whether a favor was owed. After that, whether they were
+      having a hard time and whether everybody knew. Since the new minister, it is
+      whether a promise was made. After that, whether a favor was owed and whether
+      they were having a hard time. Nobody cares about the rest. But you never
+      asked."
+
+      Mr. Grimsby has given your space to the tide tables. The town is four hundred
+      miles inland.
+
+      To play this town again, use --town 7 --change 2.
+
+      """
+}
