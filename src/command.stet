@@ -9,6 +9,7 @@ pub type Command =
   | withdraw
   | keep_silent
   | times(Int)
+  | times_for_quoted
   | code
   | columns
   | read(Int)
@@ -34,6 +35,7 @@ pub fn parse(line: Str) -> Command? {
   match typed {
     "w" | "withdraw" => :withdraw
     "s" | "silence" => :keep_silent
+    "t" => :times_for_quoted
     "code" => :code
     "columns" => :columns
     "" | "look" => :look
@@ -58,6 +60,7 @@ test "choices and commands" {
   expect parse(each("C 3", "c3")) == :advice_and_detail(:foot_down, :promise)
   expect parse("Read 12") == :read(12)
   expect parse(each("Times 3", "times3")) == :times(3)
+  expect parse(" T") == :times_for_quoted
   expect parse("code") == :code
   expect parse("") == :look
 }

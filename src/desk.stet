@@ -45,6 +45,7 @@ const help = """
   w, s       Meet a complaint by withdrawing the old column, or with silence.
   times 3    Once the town has changed its mind, say that No. 3 was right
              before and is wrong now. If you're mistaken, it costs you.
+  t          Meet a complaint by saying that of the column that's quoted.
   code       Print the code of manners so far.
   columns    Print all your columns. To see a letter too, type read 2.
   look       Show again what's waiting for you.
@@ -88,6 +89,7 @@ pub fn Desk.respond(edit self, line: Str) -> Text {
     :withdraw => return @answer(:withdraw)
     :keep_silent => return @answer(:keep_silent)
     :times(number) => return @plead(number.checked_sub(1))
+    :times_for_quoted => return @plead(@quoted())
     :look => return @waiting()
     :quit => return @resign()
     :help => help
@@ -124,6 +126,10 @@ fn Desk.answer(edit self, answer: Answer) -> Text {
   if @game.stage is not :defending(_) { return @puzzled() }
   events = @game.answer(answer)
   @narrate(events)
+}
+
+fn Desk.quoted(self) -> Int? {
+  if @game.stage is :defending(complaint) { complaint.cited } else { none }
 }
 
 fn Desk.plead(edit self, column: Int?) -> Text {
@@ -195,9 +201,16 @@ fn Desk.question(self) -> Text {
     :defending(complaint) => {
       columns = @game.paper.archive.columns
       letter = columns[columns.size - 1].letter
+      quoted = clippings.number(complaint.cited)
+      plea = if @game.can_plead(complaint.cited) {
+        "  t  (say that times have changed since {quoted})\n"
+      } else {
+        ""
+      }
+
       "What is the difference? \"In {letter.writer}'s case...\"\n"
         + detail_menu(letter.situation)
-        + "  w  (withdraw {clippings.number(complaint.cited)})\n  s  (keep a dignified silence)\n"
+        + "  w  (withdraw {quoted})\n  s  (keep a dignified silence)\n{plea}"
     }
     :over(_) => panic("nothing is asked once the season is over")
   }

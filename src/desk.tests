@@ -100,3 +100,34 @@ test "there's no plea for a withdrawn column, or in a town that never changes" {
   _ = steady.respond("a4")
   expect steady.respond("times 1").starts_with(puzzlement)
 }
+
+test "at a complaint, t and times say the same, and only of the column that's quoted" {
+  var desk = after_change("a4 c4"), other = after_change("a4 c4")
+  expect desk.respond("times 2").starts_with(puzzlement)
+  accepted = desk.respond("t")
+  expect accepted.contains("No. 1 is marked outdated.") and accepted.contains("WEEK 3 OF 12")
+  expect other.respond("times 1") == accepted
+}
+
+test "a complaint before the change doesn't offer a plea, or take one" {
+  var desk = accused()
+  refusal = desk.respond(each("t", "times 1"))
+  expect refusal.starts_with(puzzlement) and refusal.ends_with("(keep a dignified silence)\n")
+}
+
+test "refused pleas leave the same complaint open, until the editor has had enough" {
+  var desk = after_change("c1 a1")
+  stage = copy desk.game.stage
+  for _ in 0..5 {
+    expect desk.respond("t").contains("not having it") and desk.game.stage == stage
+  }
+
+  expect desk.respond("t").contains("with 195 subscribers") and not desk.is_open()
+}
+
+test "help lists both forms of the plea" {
+  var desk = Desk.new(7)
+  lines = desk.respond("help").lines()
+  expect lines.any(it => it.starts_with("times 3 ")) and lines.any(it => it.starts_with("t "))
+  expect lines.all(it => it.size <= 78)
+}

@@ -307,7 +307,13 @@ pub fn Game.answer(edit self, answer: Answer) -> List<Event> {
 
 // Whether the player can say just now that times have changed since the column at `at`.
 pub fn Game.can_plead(self, at: Int) -> Bool {
-  @stage is :advising(_)
+  is_in_order = match @stage {
+    :advising(_) => true
+    :defending(complaint) => complaint.cited == at
+    :over(_) => false
+  }
+
+  is_in_order
     and @paper.former_town is not none
     and 0 <= at < @paper.change_week - 1
     and not @paper.archive.is_retired(at)
@@ -317,7 +323,20 @@ pub fn Game.can_plead(self, at: Int) -> Bool {
 pub fn Game.plead(edit self, at: Size) -> List<Event> {
   require @can_plead(at)
 
-  event = @paper.hear_plea(Complaint { writer: editor, cited: at })
+  complaint = if @stage is :defending(open) {
+    open
+  } else {
+    Complaint { writer: editor, cited: at }
+  }
+
+  event = @paper.hear_plea(complaint)
+  if @stage is :defending(_) and event is :replied(_, _) {
+    (events, stage) = @paper.go_on(event)
+    @stage = stage
+    return events
+  }
+
+  // The same letter, or the same complaint, is still waiting.
   @paper.subscribers += event.gain()
   if @paper.subscribers < fewest_subscribers { @stage = :over(:dropped) }
   [event]

@@ -370,3 +370,209 @@ test "refused pleas can end a season, and Mrs. Abbott tells both minds" with sce
 
       """
 }
+
+test "an accepted plea settles a complaint, and the new mind judges the mail" with scenarios {
+  expect second_act(4, "--change 2", "b3\nc3\nt\nquit\n") == """
+    -- Stop press --
+
+    A new minister has come to Tuttle Falls, and has preached for two hours. "The
+    town has changed its mind about what matters," says Mr. Grimsby, "but it still
+    has your old clippings. If one was right then and is wrong now, say so." (To
+    say so of No. 1, type times 1.)
+
+    == WEEK 2 OF 12: 300 SUBSCRIBERS =============================================
+
+        Dear Neighbor,
+        I lent Velma a mystery novel with one chapter left to read, and that was
+        in February. She has always been good about books until now. She vowed to
+        return it in a week. Life is treating her well. She has just won a ham. As
+        to favors, I owe her none. I have not told a soul, unless you count the
+        cat.
+            -- Mr. Huckaby
+
+    What do you advise Mr. Huckaby?
+      a  Let it go
+      b  Have a quiet word
+      c  Put your foot down
+
+    The Bugle goes to press.
+      | No. 2. To Mr. Huckaby, about the mystery novel.
+      | [borrowing, first time, a promise, good times, nothing owed, private]
+      | Put your foot down, because a promise was made. A promise is not a weather
+      | forecast.
+
+    Nurse Whitlock writes, in green ink:
+        You told Mrs. Abbott, in No. 1, "Have a quiet word, because a promise was
+        made." That reason is every bit as true for Mr. Huckaby, and yet now you
+        say "put your foot down." I should like to know the difference.
+
+    You are shown the clipping.
+      | No. 1. To Mrs. Abbott, about the ladder.
+      | [borrowing, a habit, a promise, hard times, favor owed, private]
+      | Have a quiet word, because a promise was made. A promise, like a stove,
+      | wants an occasional poke.
+
+    What is the difference? "In Mr. Huckaby's case..."
+      1  it is a matter of borrowing
+      2  it is the first time
+      3  a promise was made
+      4  they are doing nicely
+      5  you owe them nothing
+      6  nobody else knows
+      w  (withdraw No. 1)
+      s  (keep a dignified silence)
+      t  (say that times have changed since No. 1)
+
+    Nurse Whitlock sighs. "Well, times have changed." No. 1 is marked outdated.
+        (+5 subscribers)
+
+    -- The mail --
+
+    Mr. Huckaby took your advice. It was a disaster.
+        [borrowing, first time, a promise, good times, nothing owed, private]
+        I sent Velma a bill at the library's rate of fines. People ask how I could
+        do that over a first offense, and I have no answer. Cancel my
+        subscription, and my sister's.
+        (-15 subscribers)
+
+    Mrs. Quill followed No. 2 without asking. It went badly.
+        [in-laws, first time, a promise, good times, favor owed, town talk]
+        My brother-in-law, Gus, came to supper five weeks ago and is still on the
+        sofa. You told Mr. Huckaby "put your foot down, because a promise was
+        made." What goes for the mystery novel goes for the sofa, so I had the
+        sofa moved to the lawn with Gus on it. "Once," he keeps saying. "I did it
+        once." The street agrees with him.
+        (-5 subscribers)
+
+    Mr. Sato followed No. 2 without asking. It went well.
+        [in-laws, a habit, a promise, good times, favor owed, town talk]
+        My mother-in-law, Maxine, rearranged my kitchen while I was at the
+        dentist. You told Mr. Huckaby "put your foot down, because a promise was
+        made." What goes for the mystery novel goes for the kitchen, so I asked
+        Maxine for the spare key, and stood there until I got it. She says she
+        never respected me until now.
+        (+10 subscribers)
+
+    == WEEK 3 OF 12: 295 SUBSCRIBERS =============================================
+
+        Dear Neighbor,
+        I share a telephone line with Fay, who has been on it to her sister since
+        Monday. It is like this every week. I know the sister better than my own.
+        We have never made any rule about it. She has had a wretched time lately,
+        with shingles of both kinds. I have been through my diary and find I am
+        not in her debt. The whole town is following it, and the mailman asks for
+        news.
+            -- Mrs. Okafor
+
+    What do you advise Mrs. Okafor?
+      a  Let it go
+      b  Have a quiet word
+      c  Put your foot down
+
+    == THE TUTTLE FALLS CODE OF MANNERS ==========================================
+
+    Article 1 (repealed). Where a promise was made, have a quiet word.
+        "A promise, like a stove, wants an occasional poke."
+        So told to Mrs. Abbott (No. 1, outdated).
+        - Times have changed since No. 1.
+
+    Article 2. Where a promise was made, put your foot down.
+        "A promise is not a weather forecast."
+        So told to Mr. Huckaby (No. 2).
+
+    == THE LAST WORD =============================================================
+
+    You leave the Bugle with 295 subscribers. Of the 96 troubles that a person can
+    have in Tuttle Falls, your columns give the right advice for 24.
+
+    To play this town again, use --town 4 --change 2.
+
+    """
+}
+
+test "the complainer refuses a plea for a column that never was right" with scenarios {
+  expect second_act(7, "--change 2", "c1\na1\ntimes 1\nquit\n") == """
+    -- Stop press --
+
+    A new minister has come to Tuttle Falls, and has preached for two hours. "The
+    town has changed its mind about what matters," says Mr. Grimsby, "but it still
+    has your old clippings. If one was right then and is wrong now, say so." (To
+    say so of No. 1, type times 1.)
+
+    == WEEK 2 OF 12: 255 SUBSCRIBERS =============================================
+
+        Dear Neighbor,
+        I lent Fay my good casserole dish, and I have just seen a fern in it. It
+        is the third dish of mine to go into that house and not come out. Nothing
+        was said about returning it. I did not think it needed saying. Things are
+        hard for her just now. The bank has been writing. I am not beholden to her
+        for so much as an egg. It is the talk of the town, and people go quiet
+        when I enter the bakery.
+            -- Mrs. Lum
+
+    What do you advise Mrs. Lum?
+      a  Let it go
+      b  Have a quiet word
+      c  Put your foot down
+
+    The Bugle goes to press.
+      | No. 2. To Mrs. Lum, about the casserole dish.
+      | [borrowing, a habit, no promise, hard times, nothing owed, town talk]
+      | Let it go, because it is a matter of borrowing. A loan is a gift that has
+      | not been told yet.
+
+    Mrs. Yoder writes, in green ink:
+        You told Mrs. Abbott, in No. 1, "Put your foot down, because it is a
+        matter of borrowing." That reason is every bit as true for Mrs. Lum, and
+        yet now you say "let it go." I should like to know the difference.
+
+    You are shown the clipping.
+      | No. 1. To Mrs. Abbott, about the ladder.
+      | [borrowing, a habit, a promise, hard times, favor owed, private]
+      | Put your foot down, because it is a matter of borrowing. What is lent is
+      | not left in a will.
+
+    What is the difference? "In Mrs. Lum's case..."
+      1  it is a matter of borrowing
+      2  it has happened before
+      3  nothing was promised
+      4  they are having a hard time
+      5  you owe them nothing
+      6  the whole town knows
+      w  (withdraw No. 1)
+      s  (keep a dignified silence)
+      t  (say that times have changed since No. 1)
+
+    Mrs. Yoder is not having it. "Times have nothing to do with No. 1."
+        (-10 subscribers)
+
+    What is the difference? "In Mrs. Lum's case..."
+      1  it is a matter of borrowing
+      2  it has happened before
+      3  nothing was promised
+      4  they are having a hard time
+      5  you owe them nothing
+      6  the whole town knows
+      w  (withdraw No. 1)
+      s  (keep a dignified silence)
+      t  (say that times have changed since No. 1)
+
+    == THE TUTTLE FALLS CODE OF MANNERS ==========================================
+
+    Article 1. Where it is a matter of borrowing, put your foot down.
+        "What is lent is not left in a will."
+        So told to Mrs. Abbott (No. 1).
+
+    Article 2. Where it is a matter of borrowing, let it go.
+        "A loan is a gift that has not been told yet."
+        So told to Mrs. Lum (No. 2).
+
+    == THE LAST WORD =============================================================
+
+    You leave the Bugle with 245 subscribers. Of the 96 troubles that a person can
+    have in Tuttle Falls, your columns give the right advice for 28.
+
+    To play this town again, use --town 7 --change 2.
+
+    """
+}
