@@ -16,16 +16,21 @@ data Cutting {
   advice: Text,
   reason: Text,
   maxim: Text,
-  is_withdrawn: Bool,
+  mark: Mark?,
 }
+
+type Mark = withdrawn | outdated
 
 // This week's letter. Its tags are made out from its sentences.
 data Request { writer: Text, tags: List<Text>, text: Text }
 
 // An accepted reply to a complaint that quoted `ruling`, from the cutting at `quoted`, against the
-// one at `week`.
+// one at `week`. A plea is noted here too, with or without a complaint.
 data Reply { ruling: Text, quoted: Int, week: Int, said: Said }
-type Said = exception(tag: Text) | withdrawal | silence
+type Said = exception(tag: Text) | withdrawal | silence | changed_times
+
+// A plea that was heard. It can only be checked once the town's secrets are out.
+data Plea { about: Int, was_accepted: Bool, at_complaint: Bool }
 
 // A letter with a result. `steps_off` is 0 if it went well, 1 if badly and 2 for a disaster.
 data Result { tags: List<Text>, advice: Text, steps_off: Int, blamed: Text? }
@@ -40,12 +45,14 @@ type Scrapbook {
   former_results: List<Result> = [],  // Those that came before the change, once it has come.
   results: List<Result> = [],
   replies: List<Reply> = [],
+  pleas: List<Plea> = [],
   requests: List<Request> = [],
   cuttings: List<Cutting> = [],
   exceptions: List<(Text, Text)> = [],  // A ruling, and the tag that it doesn't apply to.
   ignored: List<Text> = [],             // The rulings that were met with silence this week.
   subscribers: Int = 300,
-  quoted: Int? = none,  // The cutting in the open complaint.
+  quoted: Int? = none,    // The cutting in the open complaint.
+  accusation: Text = "",  // The latest one.
 }
 
 fn between(text: Str, start: Str, end: Str) -> Text {
@@ -77,7 +84,7 @@ fn read_cutting(block: Str) -> Cutting {
     advice: advice.lower_ascii(),
     reason: tag_of(clause),
     maxim: block.cut_text("{ruling}. ").1 else panic("no maxim in {block}"),
-    is_withdrawn: block.contains(" (withdrawn). To "),
+    mark: Mark.all.first_where(mark => block.contains(" ({mark.name}). To ")),
   }
 }
 
@@ -106,7 +113,7 @@ fn Scrapbook.tally(edit self, block: Str, gain: Int) {
 fn Scrapbook.latest(self) -> Cutting { @cuttings[@cuttings.size - 1] }
 
 fn Scrapbook.is_good_for(self, cutting: Cutting, tags: [Text]) -> Bool {
-  not cutting.is_withdrawn and not @exceptions.any(((ruling, tag)) => {
+  cutting.mark is none and not @exceptions.any(((ruling, tag)) => {
     ruling == cutting.ruling and tags.has(tag) and not cutting.tags.has(tag)
   })
 }
@@ -135,7 +142,7 @@ fn Scrapbook.note_reply(edit self, quoted: Int, typed: Str, reception: Str) {
   earlier = copy @cuttings[quoted]
   said: Said = if typed == "w" {
     for edit cutting in @cuttings {
-      if cutting.ruling == earlier.ruling { cutting.is_withdrawn = true }
+      if cutting.ruling == earlier.ruling { cutting.mark = :withdrawn }
     }
 
     expect reception.starts_with(
@@ -170,6 +177,58 @@ fn Scrapbook.note_reply(edit self, quoted: Int, typed: Str, reception: Str) {
 
   @replies.push(Reply { ruling: earlier.ruling, quoted, week: @cuttings.size - 1, said })
   @quoted = none
+}
+
+fn Scrapbook.can_plead(self, at: Int) -> Bool {
+  @has_changed
+    and 1 <= at + 1 < @change_week
+    and @cuttings[at].mark is none
+    and (@quoted is none or @quoted == at)
+}
+
+// Works out whether a typed plea should be heard, and by whom, and notes what was made of it.
+fn Scrapbook.note_plea(edit self, typed: Str, blocks: [Text]) {
+  named = if typed == "t" {
+    @quoted
+  } else {
+    typed.trim_prefix("times ").to_int().map(it => it - 1)
+  }
+
+  is_heard = named is some(it) and @can_plead(it)
+  expect blocks[0].starts_with("The typesetter can't use that here.") == not is_heard
+  if not is_heard {
+    @tally(blocks[0], 0)
+    expect blocks.size == 2
+    return
+  }
+
+  at = named else panic("no column was named")
+  was_accepted = blocks[0].contains(" sighs. ")
+  words = if was_accepted {
+    " sighs. \"Well, times have changed.\" No. {at + 1} is marked outdated."
+  } else {
+    " is not having it. \"Times have nothing to do with No. {at + 1}.\""
+  }
+
+  (hearer, some(_)) = blocks[0].cut_text(words) else panic("what is {blocks[0]}?")
+  at_complaint = @quoted is not none
+  expect if at_complaint { @accusation.starts_with("{hearer} ") } else { hearer == "Mr. Grimsby" }
+  @tally(blocks[0], if was_accepted { 5 } else { -10 })
+  @pleas.push(Plea { about: at, was_accepted, at_complaint })
+
+  // Unless a complaint was settled or the season ended, nothing follows but the same question.
+  expect (blocks.size == 2) == (@subscribers >= 200 and not (was_accepted and at_complaint))
+  if was_accepted {
+    @cuttings[at].mark = :outdated
+    @replies.push(Reply {
+      ruling: @cuttings[at].ruling,
+      quoted: at,
+      week: @cuttings.size - 1,
+      said: :changed_times,
+    })
+
+    @quoted = none
+  }
 }
 
 // The writer did as the column said, and the verdict, the story and the subscribers all agree.
@@ -229,6 +288,14 @@ fn Scrapbook.read(edit self, block: Str) {
     expect block.contains(
       "\"In {@asked().writer}'s case...\" {menu(@asked().tags)} w (withdraw No. {quoted + 1}) s"
     )
+
+    plea = if @can_plead(quoted) {
+      " t (say that times have changed since No. {quoted + 1})"
+    } else {
+      ""
+    }
+
+    expect block.ends_with("silence){plea}")
   } else if block.starts_with("The Bugle goes to press.") {
     expect position_in(block, ". To") == @cuttings.size
     @cuttings.push(read_cutting(block))
@@ -247,6 +314,7 @@ fn Scrapbook.read(edit self, block: Str) {
     expect rivals.map(it => it.tags.count(tag => @latest().tags.has(tag))).max()
       == earlier.tags.count(tag => @latest().tags.has(tag))
     @quoted = at
+    @accusation = block
   } else if block.starts_with("You are shown the clipping.") {
     expect read_cutting(block) == @cuttings[@quoted else panic("nobody complained")]
   } else if block == "-- The mail --" {
@@ -278,7 +346,12 @@ fn Scrapbook.enter(edit self, edit desk: Desk, typed: Str) {
   output = desk.respond(typed)
   expect output.lines().all(line => line.size <= 78)
   blocks = blocks_of(output)
-  if @quoted is some(at) { @note_reply(at, typed, blocks[0]) }
+  if typed.starts_with("t") {
+    @note_plea(typed, blocks)
+  } else if @quoted is some(at) {
+    @note_reply(at, typed, blocks[0])
+  }
+
   for block in blocks { @read(block) }
   if blocks.has("-- The mail --") { @count_readers(blocks) }
   if not desk.is_open() {
@@ -303,6 +376,14 @@ fn Scrapbook.advise(edit self, edit desk: Desk, edit rng: random.Rng) {
   expect @latest().advice == advice_words[advice] and @latest().reason == @latest().tags[reason]
 }
 
+// Pleads for some column, in order or not. Most mistaken pleas are dropped, so that seasons last.
+fn Scrapbook.plead(edit self, edit desk: Desk, edit rng: random.Rng) {
+  typed = if rng.below(3) == 0 { "t" } else { "times {rng.below(@cuttings.size + 2)}" }
+  var rehearsal = copy desk
+  if rehearsal.respond(typed).contains("not having it") and rng.below(4) > 0 { return }
+  @enter(edit desk, typed)
+}
+
 // An old letter, and all of the columns, still read as they first did.
 fn Scrapbook.look_back(self, edit desk: Desk, at: Int) {
   blocks = blocks_of(desk.respond("read {at + 1}"))
@@ -312,14 +393,14 @@ fn Scrapbook.look_back(self, edit desk: Desk, at: Int) {
 }
 
 fn Scrapbook.citation(self, at: Int) -> Text {
-  mark = if @cuttings[at].is_withdrawn { ", withdrawn" } else { "" }
+  mark = if @cuttings[at].mark is some(it) { ", {it.name}" } else { "" }
   "{@cuttings[at].writer} (No. {at + 1}{mark})"
 }
 
 // All that the code should say about a ruling, after its number.
 fn Scrapbook.article(self, ruling: Str) -> Text {
   sources = List.filled_by(@cuttings.size, at => at).filter(at => @cuttings[at].ruling == ruling)
-  standing = sources.filter(at => not @cuttings[at].is_withdrawn)
+  standing = sources.filter(at => @cuttings[at].mark is none)
   first = @cuttings[sources[0]]
   mark = if standing.is_empty() { " (repealed)" } else { "" }
   var text = "{mark}. Where {clause_of(first.reason)}, {first.advice}. \"{first.maxim}\" "
@@ -335,6 +416,7 @@ fn Scrapbook.article(self, ruling: Str) -> Text {
       }
       :withdrawal => " - Taken back when {departure}"
       :silence => " - Yet {departure} No difference from No. {reply.quoted + 1} was shown."
+      :changed_times => " - Times have changed since No. {reply.quoted + 1}."
     }
   }
 
@@ -353,11 +435,12 @@ fn Scrapbook.check_reproaches(self, blocks: [Text]) {
   for article in blocks.filter(block => block.starts_with("Article ")) {
     for note in article.split_text(" - ").filter(it => it.starts_with("Yet ")) {
       ruling = between(article, ". Where ", ". ")
-      week = position_in(note.replace(", withdrawn", ""), ")")
+      week = position_in(note.replace(", withdrawn", "").replace(", outdated", ""), ")")
       reproach = note.cut_text(".\" ").1 else panic("no reproach in {note}")
       concerned = @replies.filter(reply => {
         earlier = @cuttings[reply.quoted]
         reply.week == week
+          and reply.said != :changed_times
           and ruling == "{clause_of(earlier.reason)}, {earlier.advice}"
           and (not reproach.contains("No. ") or position_in(reproach, " ") == reply.quoted)
       })
@@ -380,11 +463,18 @@ fn read_secret(block: Str, lead: Str) -> Secret {
   secret
 }
 
-// The second mind follows from the first, which judged all that came before the change.
+// The second mind follows from the first, which judged all that came before the change. Between
+// them, they decide every plea.
 fn Scrapbook.check_change(self, was: Secret, now: Secret) {
   ignored = [1, 2, 3, 4, 5].filter(at => at != was.chief and at != was.second and at != was.third)
   expect now == Secret { chief: ignored[Int(@town % 2)], second: was.chief, third: was.second }
   for result in @former_results { was.check_result(result) }
+  for plea in @pleas {
+    cutting = @cuttings[plea.about]
+    was_right = cutting.advice == advice_words[was.firmness(cutting.tags)]
+    is_right = cutting.advice == advice_words[now.firmness(cutting.tags)]
+    expect plea.was_accepted == (was_right and not is_right)
+  }
 }
 
 // Returns the right advice's position in `advice_words`.
@@ -440,7 +530,9 @@ fn audit(town: u64, change_week: ChangeWeek, seed: u64) -> Scrapbook {
   var rng = random.new(seed)
   for block in blocks_of(desk.greeting()) { book.read(block) }
   while desk.is_open() {
-    if book.quoted is none {
+    if not book.cuttings.is_empty() and rng.below(2) == 0 {
+      book.plead(edit desk, edit rng)
+    } else if book.quoted is none {
       book.advise(edit desk, edit rng)
     } else {
       book.enter(edit desk, ["1", "2", "3", "4", "5", "6", "w", "s"][rng.below(8)])
@@ -463,7 +555,7 @@ test "what's printed keeps to the rules, whatever the player does" (
 test "the audit meets exceptions, withdrawals and whole seasons" {
   books = List.filled_by(40, seed => audit(u64(seed), 0, u64(seed)))
   expect books.sum(book => book.exceptions.size) > 40
-  expect books.any(book => book.cuttings.any(cutting => cutting.is_withdrawn))
+  expect books.any(book => book.cuttings.any(cutting => cutting.mark == :withdrawn))
   expect books.any(book => book.replies.any(reply => reply.said == :silence))
   expect books.any(book => book.cuttings.size == 12)
   expect books.any(book => book.subscribers < 200) and books.any(book => book.subscribers >= 200)
@@ -474,4 +566,13 @@ test "the audit meets seasons that see the change, and seasons that end too soon
   books = List.filled_by(44, seed => audit(u64(seed), 2 + seed % 11, u64(seed)))
   expect books.count(book => book.has_changed) > 10
   expect books.any(book => not book.has_changed and book.cuttings.size + 1 == book.change_week)
+}
+
+test "the audit meets every kind of plea, and an outdated column that's later withdrawn" {
+  books = List.filled_by(60, seed => audit(u64(seed), 3 + seed % 4, u64(seed)))
+  pleas = books.flat_map(book => book.pleas)
+  expect Set.of(pleas.map(plea => (plea.was_accepted, plea.at_complaint))).size == 4
+  expect books.any(book => {
+    book.pleas.any(plea => plea.was_accepted and book.cuttings[plea.about].mark == :withdrawn)
+  })
 }
