@@ -108,7 +108,8 @@ pub fn reception(archive: Archive, complaint: Complaint, reply: Reply) -> Text {
     }
     :silence => "You say nothing. {complaint.writer} repeats your silence all over town."
     :changed_times => {
-      "{complaint.writer} sighs. \"Well, times have changed.\" {number(reply.cited)} is marked outdated."
+      "{complaint.writer} sighs. \"Well, times have changed.\" "
+        + "{number(reply.cited)} is marked outdated."
     }
   }
 }
@@ -120,5 +121,6 @@ pub fn rejection(archive: Archive, complaint: Complaint, detail: Detail) -> Text
 }
 
 pub fn rebuff(complaint: Complaint) -> Text {
-  "{complaint.writer} is not having it. \"Times have nothing to do with {number(complaint.cited)}.\""
+  "{complaint.writer} is not having it. "
+    + "\"Times have nothing to do with {number(complaint.cited)}.\""
 }

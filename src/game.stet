@@ -2,7 +2,10 @@
 // then news of how the advice in print has been working out. Partway through, the town changes its
 // mind.
 import random
-import ./archive { Advice, Archive, Column, Reply, has_one_more_reply, is_most_alike, only_adds }
+import ./archive {
+  Advice, Archive, Column, Reply, has_one_more_reply, is_most_alike, only_adds, was_outdated,
+  was_taken_back,
+}
 import ./letter { Letter }
 import ./post { Post, can_tell }
 import ./readers { closest }
@@ -87,9 +90,17 @@ pub type Paper {
 pub type Game { pub readonly paper: Paper, pub readonly stage: Stage }
   claim is_fitting(@stage, @paper.archive)
   claim is_on_schedule(@stage, @paper)
-  claim if @stage is :advising(letter) { is_fit_to_send(letter, @paper) }
+  claim if @stage is :advising(letter) { is_new(letter.situation, @paper.archive) }
   claim tells_each_story_once(@stage, @paper)
   claim changes_on_time(@stage, @paper)
+  // No column is ever marked outdated unless the change overtook it.
+  claim every reply in @paper.archive.replies {
+    if reply.defense is :changed_times { is_overtaken(@paper, reply.cited) }
+  }
+  // A letter is judged when it comes, since a plea while it waits can make a hard case easy.
+  claim every method {
+    if @stage is :advising(letter) and @stage != old @stage { is_fit_to_send(letter, @paper) }
+  }
   // No move loses anything that was printed, or changes the town's mind a second time.
   claim every method { only_adds((old @paper).archive, @paper.archive) }
   claim every method { is_same_town(old @paper, @paper) }
@@ -116,11 +127,13 @@ spec fn is_on_schedule(stage: Stage, paper: Paper) -> Bool {
   }
 }
 
-// The town has changed its mind exactly if the letter for the week of the change has come.
+// The town has changed its mind exactly if the letter for the week of the change has come. A
+// season that's dropped after the change may have left that letter unanswered.
 spec fn changes_on_time(stage: Stage, paper: Paper) -> Bool {
   week = paper.archive.columns.size + if stage is :advising(_) { 1 } else { 0 }
   if paper.former_town is some(former) {
-    2 <= paper.change_week <= week and paper.town == former.changed(paper.town_number)
+    left_over = if stage == :over(:dropped) { 1 } else { 0 }
+    2 <= paper.change_week <= week + left_over and paper.town == former.changed(paper.town_number)
   } else {
     paper.change_week == 0 or week < paper.change_week
   }
@@ -143,12 +156,14 @@ spec fn is_fit_to_send(letter: Letter, paper: Paper) -> Bool {
     }
 }
 
-// Each story has been answered once, or is this week's, or is still to come.
+// Each story has been answered once, or is this week's, or is still to come. Only a season that's
+// dropped after the change can leave a letter unanswered.
 spec fn tells_each_story_once(stage: Stage, paper: Paper) -> Bool {
   every scene: Scene {
     answered = paper.archive.columns.count(column => column.letter.scene == scene)
     asked = if stage is :advising(letter) and letter.scene == scene { 1 } else { 0 }
-    answered + asked + paper.post.untold.count_of(scene) == all_scenes.count_of(scene)
+    lost = all_scenes.count_of(scene) - answered - asked - paper.post.untold.count_of(scene)
+    lost == 0 or (lost == 1 and stage == :over(:dropped) and paper.former_town is not none)
   }
 }
 
@@ -164,11 +179,12 @@ spec fn is_hard(case: Situation, archive: Archive, town: Town) -> Bool {
     }
 }
 
-// A report is about a column that's in print: the writer's own answer, or else the closest one.
-// It says what that column's advice comes to in their own case.
+// A report is about a column that's in print and not outdated: the writer's own answer, or else the
+// closest one. It says what that column's advice comes to in their own case.
 spec fn is_founded(event: Event, archive: Archive, town: Town) -> Bool {
   if event is :reported(report) {
     report.followed < archive.columns.size
+      and not was_outdated(archive, report.followed)
       and report.outcome
         == town.outcome(report.letter.situation, archive.columns[report.followed].advice)
       and if report.did_ask {
@@ -197,9 +213,20 @@ spec fn has_mail_when_due(events: [Event], stage: Stage, archive: Archive) -> Bo
     and every at in 0..archive.columns.size { not archive.is_departure(at) }
 }
 
-// The change is announced when it comes, and at no other time.
-spec fn announces_change(events: [Event], was: Paper, now: Paper) -> Bool {
-  (events.last() is some(:mind_changed)) == (now.town != was.town)
+// The change is announced when it comes, and at no other time. It never comes to a finished season.
+spec fn announces_change(events: [Event], was: Paper, now: Game) -> Bool {
+  has_changed = now.paper.town != was.town
+  (events.last() is some(:mind_changed)) == has_changed
+    and if has_changed { now.stage is :advising(_) }
+}
+
+// The column came before the change. It went well for its own writer then, and wouldn't now.
+spec fn is_overtaken(paper: Paper, at: Int) -> Bool {
+  former = paper.former_town else return false
+  column = paper.archive.columns.get(at) else return false
+  at + 1 < paper.change_week
+    and former.outcome(column.letter.situation, column.advice) is :well
+    and paper.town.outcome(column.letter.situation, column.advice) is not :well
 }
 
 // The player's answer is judged on the detail that they named. The archive records just that
@@ -264,7 +291,7 @@ pub fn Game.advise(edit self, advice: Advice, reason: Detail) -> List<Event> {
   claim result.first() is some(:printed(at)) and at == was.columns.size
   claim every event in result { is_founded(event, @paper.archive, (old @paper).town) }
   claim has_mail_when_due(result, @stage, @paper.archive)
-  claim announces_change(result, old @paper, @paper)
+  claim announces_change(result, old @paper, self)
   claim @paper.subscribers == (old @paper).subscribers + result.sum(worth)
 
   :advising(letter) = @stage else panic("there's no letter to answer")
@@ -293,7 +320,7 @@ pub fn Game.answer(edit self, answer: Answer) -> List<Event> {
 
   claim every event in result { is_founded(event, @paper.archive, (old @paper).town) }
   claim has_mail_when_due(result, @stage, @paper.archive)
-  claim announces_change(result, old @paper, @paper)
+  claim announces_change(result, old @paper, self)
   claim @paper.subscribers == (old @paper).subscribers + result.sum(worth)
 
   :defending(complaint) = @stage else panic("there's no complaint to answer")
@@ -307,6 +334,12 @@ pub fn Game.answer(edit self, answer: Answer) -> List<Event> {
 
 // Whether the player can say just now that times have changed since the column at `at`.
 pub fn Game.can_plead(self, at: Int) -> Bool {
+  claim result
+    == (@paper.former_town is not none
+      and 1 <= at + 1 < @paper.change_week
+      and not (was_taken_back(@paper.archive, at) or was_outdated(@paper.archive, at))
+      and (@stage is :advising(_) or (@stage is :defending(open) and open.cited == at)))
+
   is_in_order = match @stage {
     :advising(_) => true
     :defending(complaint) => complaint.cited == at
@@ -322,6 +355,29 @@ pub fn Game.can_plead(self, at: Int) -> Bool {
 // Says that times have changed since the column at `at`, and returns what comes of it.
 pub fn Game.plead(edit self, at: Size) -> List<Event> {
   require @can_plead(at)
+  spec was = (old @paper).archive
+  spec is_true = is_overtaken(old @paper, at)
+
+  // The plea is accepted exactly if it's true. The archive records just that, or else nothing.
+  claim if is_true {
+    result.first() is some(:replied(heard, reply))
+      and heard.cited == at
+      and @paper.archive.replies.last() == reply
+      and has_one_more_reply(was, @paper.archive, at, :changed_times)
+  } else {
+    result.first() is some(:rebuffed(heard)) and heard.cited == at and @paper.archive == was
+  }
+
+  // Unless a complaint is settled, the same letter or complaint waits, or the column is dropped.
+  claim if is_true and old @stage is :defending(_) {
+    has_mail_when_due(result, @stage, @paper.archive)
+  } else {
+    result.size == 1 and (@stage == old @stage or @stage == :over(:dropped))
+  }
+
+  claim every event in result { is_founded(event, @paper.archive, (old @paper).town) }
+  claim announces_change(result, old @paper, self)
+  claim @paper.subscribers == (old @paper).subscribers + result.sum(worth)
 
   complaint = if @stage is :defending(open) {
     open
@@ -376,6 +432,8 @@ fn settle(edit archive: Archive, complaint: Complaint, answer: Answer) -> Event 
 // beginning with the move, and where that leaves them.
 fn Paper.go_on(edit self, move: Event) -> (List<Event>, Stage) {
   require move is not :reported(_) | :mind_changed
+  proved require not was_outdated(@archive, @archive.columns.size - 1)
+  proved require @former_town is none or @change_week <= @archive.columns.size
   claim @archive == old @archive and is_same_town(old self, self)
   claim result.0.first() == move
   claim is_fitting(result.1, @archive)
@@ -407,6 +465,7 @@ fn Paper.go_on(edit self, move: Event) -> (List<Event>, Stage) {
 }
 
 fn reports(edit post: Post, archive: Archive, town: Town) -> List<Event> {
+  proved require not was_outdated(archive, archive.columns.size - 1)
   claim every event in result { is_founded(event, archive, town) }
   claim is_mail(result, archive)
 
