@@ -34,3 +34,9 @@ expect_text 'THE LAST WORD'
 { head -c 10000000 /dev/zero | tr '\0' a; printf '\n\377\376\nc3\n'; } | "$PROGRAM" > out
 [ "$(grep -c "typesetter can't use that" out)" = 2 ]
 expect_text 'No. 1. To Mrs. Abbott, about the ladder.'
+
+# After the change, a plea can be made as often as one likes, but it only pays once.
+{ echo a4; yes 'times 1' | head -n 100000; } | "$PROGRAM" --town 7 --change 2 > out
+[ "$(grep -c 'No. 1 is marked outdated' out)" = 1 ]
+[ "$(grep -c "typesetter can't use that" out)" = 99999 ]
+expect_text 'You leave the Bugle with 335 subscribers.'
