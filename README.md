@@ -15,15 +15,23 @@ Name a real difference and it becomes an exception in the town's code of manners
 obey. Or withdraw the old column, or say nothing. Each town cares about three of the details, and
 you have the mail to tell you which. A season is twelve weeks, and ends with your code in print.
 
+After week 6, the town changes its mind about what matters, and readers go on following your old
+columns. Work out which were right then and are wrong now, and say that times have changed. If
+that's so, the column is marked outdated and you win 5 subscribers. If it isn't, you lose 10.
+
 ## Playing
 
     stet build
     tmp/main              # a new town
     tmp/main --town 7     # the same town each time: type c1 and then a1 to meet Mrs. Yoder
+    tmp/main --change 4   # the change comes before week 4: choose 2 to 12, or 0 for never
 
 Type `a`, `b` or `c` for the advice and then `1` to `6` for the detail, or both at once, as in `c3`.
 Answer a complaint with `1` to `6`, `w` to withdraw or `s` for silence. `code`, `columns`, `read 2`,
 `look`, `help` and `quit` work at any time. Nothing is saved.
+
+After the change, `times 3` says that times have changed since No. 3, while a letter waits. At a
+complaint, `t` says it of the column that's quoted.
 
 ## What's proved
 
@@ -35,22 +43,32 @@ words, and they don't rule out a crash.
 - An accusation cites an earlier column whose advice was different and whose stated reason is also
   true of the new letter. Of several, it cites the most similar case, and the oldest in a tie.
 - Every such column has to be answered for before the mail or the next letter comes. There are just
-  three excuses: it was withdrawn, an exception to it covers the new case, or its rule was met with
-  silence this same week. A reply that's accepted ends its complaint.
+  four excuses: it was withdrawn, it's outdated, an exception to it covers the new case, or its rule
+  was met with silence this same week. A reply that's accepted ends its complaint.
 - A distinction is judged on the detail that was named. It's accepted if the two cases differ in
   that detail, and never otherwise. After a false one the same person asks again, unless its cost
   ends the season. No exception takes a column's advice away from the case that it was written for.
-- A reader who doesn't ask follows a column that's already published, not withdrawn and not excepted
-  for them. It has the most points by the scoring in NOTES.md, and is the newest in a tie. If their
-  very case has been answered, and the answer not withdrawn, they follow a column about that case.
-- A result is what the followed column's advice comes to in that person's case, by the town's rule,
-  which never changes. A bad one is blamed on a fact that's true of the case, that the town cares
-  about, and that points toward better advice.
+- A reader who doesn't ask follows a column that's already published, not withdrawn, not outdated
+  and not excepted for them. It has the most points by the scoring in NOTES.md, and is the newest in
+  a tie. If their very case has been answered, and the answer is neither withdrawn nor outdated,
+  they follow a column about that case.
+- A result is what the followed column's advice comes to in that person's case, by the town's mind
+  at the time. A bad one is blamed on a fact that's true of the case, that the town cares about, and
+  that points toward better advice.
+- The town changes its mind once, between the mail and the letter of the chosen week, to the mind
+  that NOTES.md gives. It's announced then and only then. With week 0, or in a season that has
+  ended, it never does.
+- A plea that times have changed can be made just when NOTES.md says. It's accepted exactly when the
+  column was right for its own letter before the change, and is wrong for it now. That outdates that
+  column alone, and settles any complaint about it. Nobody follows or quotes it again.
+- A refused plea records nothing. After any plea that doesn't settle a complaint, the same letter or
+  complaint waits, unless the cost ends the season.
 - Subscribers start at 300, and change by just the amounts in NOTES.md. The column is dropped
-  exactly when a reply or a week's mail leaves them below 200, and otherwise a season that's played
-  out has twelve weeks.
+  exactly when a reply, a plea or a week's mail leaves them below 200, and otherwise a season that's
+  played out has twelve weeks.
 - No request for advice repeats a story or a situation that has been answered. Every second one is a
-  case that the columns get wrong or don't reach, unless none of the unused stories has such a case.
+  case that the columns get wrong or don't reach when it comes, by the town's mind at the time,
+  unless none of the unused stories has such a case.
 
 ## What's checked as it runs
 
@@ -65,7 +83,11 @@ words, and they don't rule out a crash.
   and can miss a rewording that keeps one. It only knows of the clashes between sentences, such as
   snow with tomatoes, that have been filed there.
 - The rest of the printed words. Random seasons are audited from their text alone: that what's
-  printed is what was typed, and that the menus, quotations, mail, subscriber counts, code of
-  manners and last page all agree with it.
+  printed is what was typed, and that the menus, quotations, mail, pleas, subscriber counts,
+  code of manners and last page all agree with it.
+- That a town plays as it did before towns could change, until its change or with `--change 0`. Six
+  seasons that were recorded then are replayed, and six that see the change are compared with
+  `--change 0` up to the change.
 - That two readers write in each week, whenever every kind of trouble has some column to follow.
-- Reading commands, and that good judgment beats guessing.
+- That advice still awaits its reason after a plea.
+- Reading commands and options, and that good judgment beats guessing.
