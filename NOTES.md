@@ -1,7 +1,11 @@
 # Notes
 
 ## Open questions
-None.
+- What should `all 3` do when a later complainer's clipping doesn't differ in detail 3? The ticket
+  "Let me say it once" has the reply go for everyone, but rule 3 forbids accepting it, and rule 2
+  forbids passing them over. For now the reply stops there, at no cost. That person makes the usual
+  speech and gets the usual menu, and so does anyone behind them, unless `all` is typed again. They
+  could instead turn it down for 5 subscribers, or the reply could resume once they're answered.
 
 ## Rules that must always hold
 1. I'm only accused over a column that I really printed earlier, whose advice was different, and
@@ -16,7 +20,11 @@ None.
    change, and is wrong for it now.
 8. Nobody follows an outdated column or accuses me over it, and what it said never changes.
 9. Until the town changes its mind, and all season with `--change 0`, it plays exactly as it did
-   before towns could change, apart from help and the closing line.
+   before towns could change, apart from help, the closing line and replies given with `all`.
+10. A reply given with `all` never answers a complaint in a later week.
+11. I pay once for each withdrawal or silence that goes into the code, and for no other.
+12. A season in which I never type `all` plays exactly as it did before there was an `all`, apart
+    from help.
 
 ## Other rules
 - A column scores one point for each detail that it shares with a reader, or four for its stated
@@ -76,3 +84,16 @@ None.
 - For readers, accusers and the code, an outdated column counts as withdrawn, but it's marked
   "outdated". Its article gains a note, and notes are in the order that they were made. If a later
   withdrawal takes back its rule, it's marked "withdrawn" instead, and the note stays.
+
+### Saying it once
+- At a complaint, `all` can come before `1` to `6`, `w`, `withdraw`, `s` or `silence`. Anything else
+  after it, or any `all` while a letter waits, gets the typesetter's refusal, at no cost. The menus
+  don't offer it, but help does.
+- The person who's asking is answered as usual. If they turn the reply down, nobody else hears it.
+- Once they've taken it, it goes to the rest of that week's complainers, in the usual order and
+  under the names that they'd have had. Each gets one line, "Mr. Novak asks the same about No. 1.",
+  and then the usual paragraph, cost and note in the code. Someone whose complaint an earlier reply
+  has settled never turns up.
+- A difference goes only as far as the first complainer for whom it isn't one (see the open
+  question).
+- The editor looks after each of these replies. Below 200 the rest go unheard, and no mail comes.
