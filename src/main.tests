@@ -43,13 +43,33 @@ const recorded_seasons: List<(Int, Text, Text)> = [
   (26, "b3 1 2 3 s c3 1 2 s a3 1 2 w", "0e1bb4a6ed3cd650"),
 ]
 
+fn digest_of(printed: Str) -> Text { codec.hex(sha256(printed)).first_bytes(16) }
+
 test "a town that never changes its mind plays exactly as it was recorded" with scenarios {
   (town, lines, digest) = each(recorded_seasons)
   with_tool(() => {
     played =
       run_command("--town {town} --change 0", input: "{lines} ".replace(" ", "\n").repeat(12))
     season = played.stdout.cut_text("To play this town again").0
-    expect codec.hex(sha256(season)).first_bytes(16) == digest
+    expect digest_of(season) == digest
+  })
+}
+
+// These were recorded before there was an `all`, closing line included. Each sees the change, and
+// has weeks with several complainers.
+const seasons_with_queues: List<(Text, Text, Text)> = [
+  ("--town 26 --change 2", "b6 1 5 s c6 3 2 1 w", "6ffd3f12ceca1e6d"),
+  ("--town 18 --change 7", "b4 2 3 s a5 t 2 3 w", "ddb5d5243980a363"),
+  ("--town 22 --change 4", "c2 2 5 w b6 t 5 6 w", "abcc7a8d6e959689"),
+  ("--town 86 --change 7", "a5 6 1 s b3 t 3 2 w", "ebe5eea6ade63221"),
+  ("--town 21 --change 2", "c1 2 5 s b4 3 6 2 w", "8f6b779ccd4b1b33"),
+]
+
+test "complainers who are answered one by one are heard exactly as was recorded" with scenarios {
+  (options, lines, digest) = each(seasons_with_queues)
+  with_tool(() => {
+    played = run_command(options, input: "{lines} ".replace(" ", "\n").repeat(12))
+    expect digest_of(played.stdout) == digest
   })
 }
 
