@@ -3,9 +3,8 @@
 ## Open questions
 - What should `all 3` do when a later complainer's clipping doesn't differ in detail 3? The ticket
   "Let me say it once" has the reply go for everyone, but rule 3 forbids accepting it, and rule 2
-  forbids passing them over. For now the reply stops there, at no cost. That person makes the usual
-  speech and gets the usual menu, and so does anyone behind them, unless `all` is typed again. They
-  could instead turn it down for 5 subscribers, or the reply could resume once they're answered.
+  forbids passing them over. For now that person isn't given the reply, and asks in full, at no
+  cost. They could instead turn it down for 5 subscribers, but the player hasn't seen their clipping.
 
 ## Rules that must always hold
 1. I'm only accused over a column that I really printed earlier, whose advice was different, and
@@ -94,6 +93,7 @@
   under the names that they'd have had. Each gets one line, "Mr. Novak asks the same about No. 1.",
   and then the usual paragraph, cost and note in the code. Someone whose complaint an earlier reply
   has settled never turns up.
-- A difference goes only as far as the first complainer for whom it isn't one (see the open
-  question).
+- A later complainer whose clipping doesn't differ in the detail makes the usual speech, and gets
+  the usual menu. Once they're settled, the difference still goes for those behind them, unless
+  they took a new `all`, which replaces it.
 - The editor looks after each of these replies. Below 200 the rest go unheard, and no mail comes.
