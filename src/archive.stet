@@ -263,6 +263,13 @@ pub spec fn is_fair_accusation(earlier: Column, later: Column) -> Bool {
     and not situation.differ(earlier.letter.situation, later.letter.situation, earlier.reason)
 }
 
+// Whether the case at `at` differs from the latest one in this detail.
+pub fn Archive.differs_from_latest(self, at: Size, detail: Detail) -> Bool {
+  require at < @columns.size
+
+  not @columns[at].letter.situation.has(@columns[@columns.size - 1].letter.situation.fact(detail))
+}
+
 // Answers a complaint by naming a difference between the two cases. Returns whether it's accepted.
 pub fn Archive.distinguish(edit self, cited: Size, detail: Detail) -> Bool {
   proved require @is_departure(cited)
@@ -281,8 +288,8 @@ pub fn Archive.distinguish(edit self, cited: Size, detail: Detail) -> Bool {
       and has_one_more_reply(old self, self, cited, :distinction(drawn))
   }
 
+  if not @differs_from_latest(cited, detail) { return false }
   fact = @columns[@columns.size - 1].letter.situation.fact(detail)
-  if @columns[cited].letter.situation.has(fact) { return false }
   @replies.push(@reply(cited, :distinction(fact)))
   true
 }

@@ -332,6 +332,21 @@ pub fn Game.answer(edit self, answer: Answer) -> List<Event> {
   events
 }
 
+// Gives an answer to each complainer in turn, for as long as there's one who would take it, and
+// returns what comes of it.
+pub fn Game.repeat(edit self, answer: Answer) -> List<Event> {
+  var events = List<Event>()
+  while @would_take(answer) { events.append(@answer(answer)) }
+  events
+}
+
+// Whether someone is complaining, and this answer would satisfy them.
+fn Game.would_take(self, answer: Answer) -> Bool {
+  :defending(complaint) = @stage else return false
+  :distinguish(detail) = answer else return true
+  @paper.archive.differs_from_latest(complaint.cited, detail)
+}
+
 // Whether the player can say just now that times have changed since the column at `at`.
 pub fn Game.can_plead(self, at: Int) -> Bool {
   claim result

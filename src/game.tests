@@ -114,6 +114,36 @@ test "each kind of reply has its price" {
   expect game.answer(answer)[0].gain() == -price
 }
 
+// In this town, three people complain of the fourth column, quoting Nos. 2, 1 and 3. All three
+// cases differ from it on promise, the first two on the kind of trouble, and the last two on
+// hardship.
+fn with_queue() -> Game {
+  var game = Game.new(12)
+  _ = game.advise(:quiet_word, :habit)
+  _ = game.advise(:let_go, :favor)
+  _ = game.advise(:let_go, :trouble)
+  _ = game.advise(:foot_down, :trouble)
+  game
+}
+
+test "repeating an answer is the same as giving it to each complainer" {
+  answer: Answer = each(:distinguish(:promise), :withdraw, :keep_silent)
+  var game = with_queue(), by_hand = with_queue()
+  expect game.repeat(answer)
+    == by_hand.answer(answer) + by_hand.answer(answer) + by_hand.answer(answer)
+  expect game.stage is :advising(_) and game.stage == by_hand.stage
+  expect game.paper.archive.replies.map(reply => reply.cited) == [1, 0, 2]
+  expect game.repeat(answer).is_empty()
+}
+
+test "a difference is repeated only as far as it's true, and stopping costs nothing" {
+  (detail, settled, quoted): (Detail, Int, Int) = each((:trouble, 2, 2), (:hardship, 0, 1))
+  var game = with_queue()
+  expect game.repeat(:distinguish(detail)).size == settled
+  expect game.stage is :defending(complaint) and complaint.cited == quoted
+  expect game.paper.subscribers == with_queue().paper.subscribers
+}
+
 test "a reader whose story has been in the paper follows that column" (seed: u64) {
   var game = Game.new(seed)
   while game.stage is :advising(_) {
