@@ -93,6 +93,11 @@ pub fn accusation(archive: Archive, complaint: Complaint) -> Text {
   ])
 }
 
+// Stands in for the accusation when the player has already said what the reply is.
+pub fn same_question(complaint: Complaint) -> Text {
+  "{complaint.writer} asks the same about {number(complaint.cited)}."
+}
+
 pub fn reception(archive: Archive, complaint: Complaint, reply: Reply) -> Text {
   earlier = archive.columns[reply.cited]
   match reply.defense {

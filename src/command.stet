@@ -1,5 +1,6 @@
 // What a typed line means. Whether it suits the moment is for the desk to say.
 import ./archive { Advice }
+import ./game { Answer }
 import ./situation { Detail }
 
 pub type Command =
@@ -8,6 +9,7 @@ pub type Command =
   | advice_and_detail(Advice, Detail)
   | withdraw
   | keep_silent
+  | answer_all(Answer)
   | times(Int)
   | times_for_quoted
   | code
@@ -32,6 +34,11 @@ pub fn parse(line: Str) -> Command? {
   if lower.strip_prefix("times") is some(number) { return :times(try number.trim().to_int()) }
 
   typed = lower.words().list().join("")
+  if typed.strip_prefix("all") is some(rest) { return :answer_all(try parse_answer(rest)) }
+  parse_word(typed)
+}
+
+fn parse_word(typed: Str) -> Command? {
   match typed {
     "w" | "withdraw" => :withdraw
     "s" | "silence" => :keep_silent
@@ -42,6 +49,15 @@ pub fn parse(line: Str) -> Command? {
     "help" | "?" => :help
     "quit" => :quit
     else => parse_choice(typed)
+  }
+}
+
+fn parse_answer(typed: Str) -> Answer? {
+  match try parse_word(typed) {
+    :detail(detail) => :distinguish(detail)
+    :withdraw => :withdraw
+    :keep_silent => :keep_silent
+    else => none
   }
 }
 
@@ -65,6 +81,14 @@ test "choices and commands" {
   expect parse("") == :look
 }
 
+test "all comes before a detail, a withdrawal or silence, and nothing else" {
+  expect parse(each("all 3", "ALL3", " a l l\t3 ")) == :answer_all(:distinguish(:promise))
+  expect parse(each("all w", "All Withdraw")) == :answer_all(:withdraw)
+  expect parse(each("alls", "all silence")) == :answer_all(:keep_silent)
+  expect parse("all " + each("", "t", "times 1", "0", "7", "a", "b3", "w s", "quit", "all 3"))
+    is none
+}
+
 test "anything else means nothing" {
   expect parse(each("d", "0", "7", "a7", "ab", "3a", "read", "read x", "cod", "é")) is none
   expect parse(each("times", "times x", "time 1", "t 1", "t1")) is none
@@ -74,10 +98,11 @@ test "anything else means nothing" {
 test "asking for two columns doesn't ask for a third" { expect parse("read 1 2") is none }
 
 test "a number is only ever one that was typed" (numbers: List<u8>) {
-  (word, gap) = (each("", "b", "read", "times"), each(" ", "\t "))
+  (word, gap) = (each("", "b", "all", "read", "times"), each(" ", "\t "))
   understood: Int? = match parse(word + gap + numbers.map(it => "{it}").join(gap)) {
     some(:read(number)) | some(:times(number)) => number
     some(:detail(detail)) | some(:advice_and_detail(_, detail)) => Int(detail) + 1
+    some(:answer_all(:distinguish(detail))) => Int(detail) + 1
     else => none
   }
 

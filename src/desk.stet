@@ -43,6 +43,8 @@ const help = """
   1 to 6     Name a detail, as your reason or as the difference between cases.
   b3         Give advice and its reason at once.
   w, s       Meet a complaint by withdrawing the old column, or with silence.
+  all 3      Give that difference to the rest of this week's complainers too,
+             wherever it's true. You can also say all w or all s.
   times 3    Once the town has changed its mind, say that No. 3 was right
              before and is wrong now. If you're mistaken, it costs you.
   t          Meet a complaint by saying that of the column that's quoted.
@@ -59,7 +61,8 @@ const help = """
 
 pub type Desk {
   game: Game,
-  draft: Advice? = none,  // Advice that's waiting for its reason.
+  draft: Advice? = none,           // Advice that's waiting for its reason.
+  answer_for_all: Answer? = none,  // It goes for the rest of this week's complainers.
   outcomes_shown: List<Outcome> = [],
   has_resigned: Bool = false,
 }
@@ -88,6 +91,7 @@ pub fn Desk.respond(edit self, line: Str) -> Text {
     }
     :withdraw => return @answer(:withdraw)
     :keep_silent => return @answer(:keep_silent)
+    :answer_all(answer) => return @answer(answer, is_for_all: true)
     :times(number) => return @plead(number.checked_sub(1))
     :times_for_quoted => return @plead(@quoted())
     :look => return @waiting()
@@ -118,14 +122,16 @@ fn Desk.choose(edit self, advice: Advice, reason: Detail?) -> Text {
   }
 
   @draft = none
+  @answer_for_all = none
   events = @game.advise(advice, detail)
   @narrate(events)
 }
 
-fn Desk.answer(edit self, answer: Answer) -> Text {
+fn Desk.answer(edit self, answer: Answer, is_for_all: Bool = false) -> Text {
   if @game.stage is not :defending(_) { return @puzzled() }
   events = @game.answer(answer)
-  @narrate(events)
+  if is_for_all and events[0] is :replied(_, _) { @answer_for_all = answer }
+  @carry_on(events)
 }
 
 fn Desk.quoted(self) -> Int? {
@@ -136,13 +142,24 @@ fn Desk.plead(edit self, column: Int?) -> Text {
   at = column else return @puzzled()
   if not @game.can_plead(at) { return @puzzled() }
   events = @game.plead(at)
+  @carry_on(events)
+}
+
+// Gives any answer that's for all to those who come next, and tells the whole story.
+fn Desk.carry_on(edit self, take events: List<Event>) -> Text {
+  if @answer_for_all is some(answer) { events.append(@game.repeat(answer)) }
   @narrate(events)
 }
 
 fn Desk.narrate(edit self, events: [Event]) -> Text {
   archive = @game.paper.archive
   var blocks = List<Text>()
-  for event in events {
+  for position, event in events {
+    // Only the first event is the move that was typed, so any later reply is a repeated one.
+    if position > 0 and event is :replied(complaint, _) {
+      blocks.push(paragraph(clippings.same_question(complaint)))
+    }
+
     if event is :reported(report) and report.did_ask { blocks.push("-- The mail --\n") }
     story = match event {
       :printed(at) => "The Bugle goes to press.\n" + clippings.clipping(archive, at)

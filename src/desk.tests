@@ -72,11 +72,7 @@ test "whoever shares a bedroom under a mother-in-law's portrait isn't a Miss" {
 
 // Plays these lines in town 7, which changes its mind before week 2. There, "a4" is right for the
 // first letter before the change, and wrong for it after.
-fn after_change(lines: Str) -> Desk {
-  var desk = Desk.new(7, change_week: 2)
-  for line in lines.words() { _ = desk.respond(line) }
-  desk
-}
+fn after_change(lines: Str) -> Desk { played(7, 2, lines) }
 
 test "a plea leaves the letter, and any advice that awaits its reason, as they were" {
   var desk = after_change(each("a4 b", "c1 b"))
@@ -130,4 +126,70 @@ test "help lists both forms of the plea" {
   lines = desk.respond("help").lines()
   expect lines.any(it => it.starts_with("times 3 ")) and lines.any(it => it.starts_with("t "))
   expect lines.all(it => it.size <= 78)
+}
+
+fn played(town: u64, change_week: ChangeWeek, lines: Str) -> Desk {
+  var desk = Desk.new(town, change_week)
+  for line in lines.words() { _ = desk.respond(line) }
+  desk
+}
+
+// Mrs. Okafor is quoting No. 2. Behind her are Mr. Novak with No. 1, which differs from the new
+// case in details 1, 3, 4 and 5, and Mrs. Delgado with No. 3, which differs in 2, 3, 4 and 6.
+fn with_queue(lines: Str = "") -> Desk { played(12, 7, "b2 a5 a1 c1 {lines}") }
+
+test "with nobody else waiting, or if it's turned down, all is just the reply" {
+  var desk = accused(), plain = accused()
+  reply = each("1", "3", "w", "s")
+  expect desk.respond("all {reply}") == plain.respond(reply)
+}
+
+test "a difference that was turned down isn't given to anyone else" {
+  var desk = with_queue("all4"), plain = with_queue("4")
+  expect desk.respond("2") == plain.respond("2")
+}
+
+test "someone whose case doesn't differ in that way asks in full, at no cost" {
+  var desk = with_queue(), plain = with_queue()
+  expect desk.respond("all 2") == plain.respond("2")
+  expect desk.respond("look").starts_with("Mr. Novak stops you outside the bank:")
+  expect desk.respond("all 2") == plain.respond("2")
+
+  desk = with_queue()
+  printed = desk.respond("all 1")
+  expect printed.contains("Mr. Novak asks the same about No. 1.") and printed.count("asks the") == 1
+  expect printed.ends_with(with_queue("1 1").waiting()) and not printed.contains("subscribers)")
+}
+
+test "the difference still goes for those behind them" {
+  var desk = with_queue("all2")
+  printed = desk.respond(each("3", "w", "s"))
+  expect printed.contains("Mrs. Delgado asks the same about No. 3.")
+  expect printed.contains("Mrs. Delgado compares the two: \"a habit\" then,")
+  expect printed.contains("WEEK 5 OF 12")
+}
+
+test "a new all replaces it, but only if it's taken" {
+  expect with_queue("all2 allw").game.paper.archive == with_queue("2 w w").game.paper.archive
+  expect with_queue("all2 all1").waiting() == with_queue("2 1").waiting()
+  expect with_queue("all2 all6 3").game.paper.archive == with_queue("2 6 3 2").game.paper.archive
+}
+
+test "complainers in later weeks are heard in full, and get the reply that's typed for them" {
+  (once, by_hand) =
+    each(("all3", "3 3 3"), ("allw", "w w w"), ("alls", "s s s"), ("all2 3", "2 3 2"))
+  var desk = with_queue(once), plain = with_queue(by_hand), speeches = 0
+  for line in "a1 w w w b1 w w w c2 w w w".words() {
+    if not desk.is_open() { break }
+    printed = desk.respond(line)
+    expect printed == plain.respond(line)
+    speeches += printed.count("You are shown the clipping.")
+  }
+
+  expect speeches > 0
+}
+
+test "help lists all" {
+  var desk = Desk.new(7)
+  expect desk.respond("help").lines().any(it => it.starts_with("all 3 "))
 }

@@ -596,3 +596,126 @@ test "the complainer refuses a plea for a column that never was right" with scen
 
     """
 }
+
+// Plays a season, all of whose output has to match the digest, and some of which is `excerpt`.
+fn check_season(options: Str, input: Str, digest: Str, excerpt: Str) {
+  with_tool(() => {
+    played = run_command(options, input: input)
+    expect played.exit_code == 0 and played.stderr.is_empty()
+    expect played.stdout.contains(excerpt) and digest_of(played.stdout) == digest
+  })
+}
+
+test "a difference that's said once goes for all of the week's complainers" with scenarios {
+  excerpt = """
+    Mrs. Okafor compares the two: "no promise" then, "a promise" now. "Well, that
+    is a difference." It goes into the code: where you owe them nothing, let it
+    go, except where a promise was made.
+
+    Mr. Novak asks the same about No. 1.
+
+    Mr. Novak compares the two: "no promise" then, "a promise" now. "Well, that is
+    a difference." It goes into the code: where it is the first time, have a quiet
+    word, except where a promise was made.
+
+    Mrs. Delgado asks the same about No. 3.
+
+    Mrs. Delgado compares the two: "no promise" then, "a promise" now. "Well, that
+    is a difference." It goes into the code: where it is a matter of in-laws, let
+    it go, except where a promise was made.
+
+    -- The mail --
+    """
+
+  typed = "b2\na5\na1\nc1\nall 3\nquit\n"
+  check_season("--town 12", typed, "34637419244da291", excerpt)
+}
+
+test "all w is paid for once for each rule, and a settled complaint never turns up" with scenarios {
+  excerpt = """
+    You withdraw No. 1, and any other column that said "Let it go, because a
+    promise was made." Mrs. Treadway is gracious about it, at length. Mrs. Abbott
+    is not.
+        (-5 subscribers)
+
+    Mrs. Bellweather asks the same about No. 3.
+
+    You withdraw No. 3, and any other column that said "Let it go, because it is a
+    matter of taking turns." Mrs. Bellweather is gracious about it, at length. Mr.
+    Tibbs is not.
+        (-5 subscribers)
+
+    -- The mail --
+    """
+
+  typed = "a3\na3\na1\nc5\nall w\nquit\n"
+  check_season("--town 6", typed, "f29ef92c858693a7", excerpt)
+}
+
+test "all s is paid for each time, and is over when the week is" with scenarios {
+  excerpt = """
+    You say nothing. Mr. Lindqvist repeats your silence all over town.
+        (-10 subscribers)
+
+    Mr. Huckaby asks the same about No. 2.
+
+    You say nothing. Mr. Huckaby repeats your silence all over town.
+        (-10 subscribers)
+
+    -- The mail --
+    """
+
+  typed = "b6\nb2\na5\nall s\na1\nquit\n"
+  check_season("--town 9", typed, "2eb441caf380cc46", excerpt)
+}
+
+test "a false all is an ordinary false distinction, and all can come partway through"
+    with scenarios {
+  excerpt = """
+    Mrs. Delgado compares the two: "no promise" then, "a promise" now. "Well, that
+    is a difference." It goes into the code: where it is the first time, have a
+    quiet word, except where a promise was made.
+
+    Mr. Tibbs asks the same about No. 3.
+
+    Mr. Tibbs compares the two: "no promise" then, "a promise" now. "Well, that is
+    a difference." It goes into the code: where it is a matter of in-laws, let it
+    go, except where a promise was made.
+
+    -- The mail --
+    """
+
+  typed = "b2\na5\na1\nc1\nall 4\n2\nALL3\nquit\n"
+  check_season("--town 12", typed, "5ef4a72faac2620a", excerpt)
+}
+
+test "all is refused while a letter waits, and before anything but a reply" with scenarios {
+  excerpt = """
+    You withdraw No. 1, and any other column that said "Put your foot down,
+    because it is a matter of borrowing." Mrs. Yoder is gracious about it, at
+    length. Mrs. Abbott is not.
+        (-5 subscribers)
+
+    -- The mail --
+    """
+
+  typed = "all 3\nc\nall 1\n1\na1\nall\nall t\nall 7\nall a\nall withdraw\nquit\n"
+  check_season("--town 7 --change 2", typed, "6cd352141b350d99", excerpt)
+}
+
+test "the editor looks after each repeated reply, and the rest go unheard" with scenarios {
+  excerpt = """
+    You say nothing. Mrs. Treadway repeats your silence all over town.
+        (-10 subscribers)
+
+    Mrs. Bellweather asks the same about No. 2.
+
+    You say nothing. Mrs. Bellweather repeats your silence all over town.
+        (-10 subscribers)
+
+    == THE TUTTLE FALLS CODE OF MANNERS
+    """
+
+  typed = "a3\nb5\na6\nc6\n2\n2\n3\n4\nall s\n"
+  check_season("--town 27", typed, "a0bb96c2f540dafa", excerpt)
+}
