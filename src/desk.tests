@@ -169,6 +169,13 @@ test "the difference still goes for those behind them" {
   expect printed.contains("WEEK 5 OF 12")
 }
 
+test "it goes for them after a plea too" {
+  var desk = played(84, 4, "b4 b2 b6 c1 all5")
+  printed = desk.respond("t")
+  expect printed.starts_with("Mr. Sato sighs.") and printed.contains("WEEK 5 OF 12")
+  expect printed.contains("Mrs. Lum asks the same about No. 1.\n\nMrs. Lum compares the two:")
+}
+
 test "a new all replaces it, but only if it's taken" {
   expect with_queue("all2 allw").game.paper.archive == with_queue("2 w w").game.paper.archive
   expect with_queue("all2 all1").waiting() == with_queue("2 1").waiting()

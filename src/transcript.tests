@@ -32,6 +32,9 @@ type Said = exception(tag: Text) | withdrawal | silence | changed_times
 // A plea that was heard. It can only be checked once the town's secrets are out.
 data Plea { about: Int, was_accepted: Bool, at_complaint: Bool }
 
+// A reply that went to a later complainer, and the line that had just been typed.
+data Repeat { reply: Text, typed: Text }
+
 // A letter with a result. `steps_off` is 0 if it went well, 1 if badly and 2 for a disaster.
 data Result { tags: List<Text>, advice: Text, steps_off: Int, blamed: Text? }
 
@@ -53,6 +56,9 @@ type Scrapbook {
   subscribers: Int = 300,
   quoted: Int? = none,    // The cutting in the open complaint.
   accusation: Text = "",  // The latest one.
+  for_all: Text? = none,  // What came after `all`, if that was taken this week.
+  repeats: List<Repeat> = [],
+  misfits: Int = 0,  // How many complainers asked in full, though there was a reply for all.
 }
 
 fn between(text: Str, start: Str, end: Str) -> Text {
@@ -177,6 +183,31 @@ fn Scrapbook.note_reply(edit self, quoted: Int, typed: Str, reception: Str) {
 
   @replies.push(Reply { ruling: earlier.ruling, quoted, week: @cuttings.size - 1, said })
   @quoted = none
+}
+
+// Opens a complaint, which has to quote the contradicted cutting that's most like the latest one.
+fn Scrapbook.note_complaint(edit self, at: Int, block: Str) {
+  earlier = @cuttings[at]
+  expect @quoted is none and @subscribers >= 200 and @is_contradicted(earlier)
+  rivals = @cuttings.filter(cutting => @is_contradicted(cutting))
+  expect rivals.map(it => it.tags.count(tag => @latest().tags.has(tag))).max()
+    == earlier.tags.count(tag => @latest().tags.has(tag))
+
+  // There's a speech unless this week has a reply for all, and it's true of this case.
+  is_answered = @for_all is some(reply)
+    and not (reply.to_int() is some(key) and earlier.tags.has(@latest().tags[key - 1]))
+  expect block.ends_with(" asks the same about No. {at + 1}.") == is_answered
+  if @for_all is not none and not is_answered { @misfits += 1 }
+  @quoted = at
+  @accusation = block
+}
+
+// The paragraph that follows "asks the same" gives that same person the reply for all.
+fn Scrapbook.note_repeat(edit self, typed: Str, reception: Str) {
+  reply = copy (@for_all else panic("nothing was said to all"))
+  expect reception.contains(@accusation.cut_text(" asks the same").0)
+  @note_reply(@quoted else panic("nobody complained"), reply, reception)
+  @repeats.push(Repeat { reply, typed })
 }
 
 fn Scrapbook.can_plead(self, at: Int) -> Bool {
@@ -309,16 +340,14 @@ fn Scrapbook.read(edit self, block: Str) {
     earlier = @cuttings[at]
     expect block.contains("You told {earlier.writer}, in No. {at + 1}, \"{earlier.ruling}.\"")
     expect block.contains("for {@latest().writer}, and yet now you say \"{@latest().advice}.\"")
-    expect @is_contradicted(earlier)
-    rivals = @cuttings.filter(cutting => @is_contradicted(cutting))
-    expect rivals.map(it => it.tags.count(tag => @latest().tags.has(tag))).max()
-      == earlier.tags.count(tag => @latest().tags.has(tag))
-    @quoted = at
-    @accusation = block
+    @note_complaint(at, block)
+  } else if block.contains(" asks the same about ") {
+    @note_complaint(position_in(block, "."), block)
   } else if block.starts_with("You are shown the clipping.") {
     expect read_cutting(block) == @cuttings[@quoted else panic("nobody complained")]
   } else if block == "-- The mail --" {
-    expect not @cuttings.any(cutting => @is_contradicted(cutting))
+    expect not @cuttings.any(cutting => @is_contradicted(cutting)) and @subscribers >= 200
+    @for_all = none
   } else if block.contains("took your advice") {
     expect block.starts_with("{@asked().writer} took") and tags_in(block) == @asked().tags
     @note_result(block, @latest())
@@ -349,10 +378,15 @@ fn Scrapbook.enter(edit self, edit desk: Desk, typed: Str) {
   if typed.starts_with("t") {
     @note_plea(typed, blocks)
   } else if @quoted is some(at) {
-    @note_reply(at, typed, blocks[0])
+    @note_reply(at, typed.trim_prefix("all "), blocks[0])
+    if @quoted is none and typed.strip_prefix("all ") is some(reply) { @for_all = reply }
   }
 
-  for block in blocks { @read(block) }
+  for at, block in blocks {
+    if at > 0 and blocks[at - 1].contains(" asks the same about ") { @note_repeat(typed, block) }
+    @read(block)
+  }
+
   if blocks.has("-- The mail --") { @count_readers(blocks) }
   if not desk.is_open() {
     @check_reproaches(blocks)
@@ -525,7 +559,7 @@ fn Scrapbook.check_last_word(self, blocks: [Text]) {
   expect @subscribers < 200 or @cuttings.size == 12
 }
 
-fn audit(town: u64, change_week: ChangeWeek, seed: u64) -> Scrapbook {
+fn audit(town: u64, change_week: ChangeWeek, seed: u64, says_all: Bool = false) -> Scrapbook {
   var desk = Desk.new(town, change_week), book = Scrapbook { town, change_week }
   var rng = random.new(seed)
   for block in blocks_of(desk.greeting()) { book.read(block) }
@@ -535,7 +569,8 @@ fn audit(town: u64, change_week: ChangeWeek, seed: u64) -> Scrapbook {
     } else if book.quoted is none {
       book.advise(edit desk, edit rng)
     } else {
-      book.enter(edit desk, ["1", "2", "3", "4", "5", "6", "w", "s"][rng.below(8)])
+      lead = if says_all and rng.below(2) == 0 { "all " } else { "" }
+      book.enter(edit desk, lead + ["1", "2", "3", "4", "5", "6", "w", "s"][rng.below(8)])
     }
 
     if desk.is_open() { book.look_back(edit desk, rng.below(book.cuttings.size)) }
@@ -549,7 +584,7 @@ test "what's printed keeps to the rules, whatever the player does" (
   change_week: ChangeWeek,
   seed: u64,
 ) {
-  _ = audit(town, change_week, seed)
+  _ = audit(town, change_week, seed, says_all: each(false, true))
 }
 
 test "the audit meets exceptions, withdrawals and whole seasons" {
@@ -575,4 +610,12 @@ test "the audit meets every kind of plea, and an outdated column that's later wi
   expect books.any(book => {
     book.pleas.any(plea => plea.was_accepted and book.cuttings[plea.about].mark == :withdrawn)
   })
+}
+
+test "the audit meets every reply for all, and differences that don't fit everyone" {
+  books = List.filled_by(80, seed => audit(u64(seed), 3 + seed % 4, u64(seed), says_all: true))
+  repeats = books.flat_map(book => book.repeats)
+  expect Set.of(repeats.map(it => it.reply)).size == 8
+  expect books.sum(book => book.misfits) > 5
+  expect repeats.any(it => not it.typed.starts_with("all "))
 }
