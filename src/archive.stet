@@ -30,6 +30,7 @@ pub data Reply { rule: Rule, cited: Size, challenged: Size, defense: Defense }
 
 pub type Archive { pub readonly columns: List<Column> = [], pub readonly replies: List<Reply> = [] }
   claim every reply in @replies { is_sound(reply, @columns) }
+  claim never_pays_twice(@replies)
   // What was printed never changes.
   claim every method { @columns.size >= (old @columns).size }
   claim every method { @columns[..(old @columns).size] == old @columns }
@@ -46,6 +47,17 @@ spec fn is_sound(reply: Reply, columns: [Column]) -> Bool {
     and if reply.defense is :distinction(fact) {
       later.letter.situation.has(fact) and not earlier.letter.situation.has(fact)
     }
+}
+
+// Once a rule has been withdrawn or met with silence, that isn't done again in the same week.
+spec fn never_pays_twice(replies: [Reply]) -> Bool {
+  every at, later in replies {
+    every earlier in replies[..at] {
+      if earlier.defense is :withdrawal | :silence and later.defense is :withdrawal | :silence {
+        earlier.rule != later.rule or earlier.challenged != later.challenged
+      }
+    }
+  }
 }
 
 // These say what the replies have done, from the cases themselves. The claims hold the code to

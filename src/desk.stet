@@ -68,6 +68,12 @@ pub type Desk {
 }
   // Nothing that the player types takes anything out of the archive.
   claim every method { only_adds((old @game).paper.archive, @game.paper.archive) }
+  // A week's column is printed with no reply to it, and with none left over from the week before.
+  claim every method {
+    if @game.paper.archive.columns.size != (old @game).paper.archive.columns.size {
+      @answer_for_all is none and @game.paper.archive.replies == (old @game).paper.archive.replies
+    }
+  }
 
 pub fn Desk.new(town: u64, change_week: ChangeWeek = usual_change_week) -> Desk {
   Desk { game: Game.new(town, change_week) }

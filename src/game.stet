@@ -257,6 +257,29 @@ spec fn is_ruling(
     and now.replies.last() == reply
 }
 
+spec fn replies_in(events: [Event]) -> [Reply] {
+  events.filter_map(event => if event is :replied(_, reply) { reply } else { none })
+}
+
+// Nobody turns a repeated answer down. Each reply is that answer, in defense of the latest column.
+spec fn is_repeat_or_news(event: Event, answer: Answer, archive: Archive) -> Bool {
+  :replied(complaint, reply) = event else return event is :reported(_) | :mind_changed
+  reply.cited == complaint.cited and reply.challenged == archive.columns.size - 1 and match answer {
+    :distinguish(detail) => reply.defense is :distinction(fact) and fact.detail == detail
+    :withdraw => reply.defense is :withdrawal
+    :keep_silent => reply.defense is :silence
+  }
+}
+
+// No reply is heard, and the mail doesn't begin, once the paper has fallen below 200.
+spec fn is_watched(events: [Event], subscribers: Int) -> Bool {
+  every at, event in events {
+    if event is :replied(_, _) | :reported(Report { did_ask: true, .. }) {
+      subscribers + events[..at].sum(worth) >= 200
+    }
+  }
+}
+
 pub fn Game.new(seed: u64, change_week: ChangeWeek = usual_change_week) -> Game {
   claim result.paper.town_number == seed and result.paper.change_week == change_week
   claim result.paper.archive.columns.is_empty() and result.paper.archive.replies.is_empty()
@@ -335,8 +358,56 @@ pub fn Game.answer(edit self, answer: Answer) -> List<Event> {
 // Gives an answer to each complainer in turn, for as long as there's one who would take it, and
 // returns what comes of it.
 pub fn Game.repeat(edit self, answer: Answer) -> List<Event> {
+  spec was = (old @paper).archive
+
+  // It stays within the week. The archive gains just the replies that are told of and paid for.
+  claim @paper.archive.columns == was.columns
+  claim @paper.archive.replies == was.replies + replies_in(result)
+  claim @paper.subscribers == (old @paper).subscribers + result.sum(worth)
+  claim every event in result { is_repeat_or_news(event, answer, was) }
+
+  // It only stops at a complainer if the two cases are alike in the detail that was named.
+  claim if @stage is :defending(open) {
+    answer is :distinguish(detail)
+      and not differ(
+        was.columns[open.cited].letter.situation,
+        was.columns[was.columns.size - 1].letter.situation,
+        detail,
+      )
+  }
+
+  // Nobody is heard once the paper is below 200, and no mail comes while someone is waiting.
+  claim is_watched(result, (old @paper).subscribers)
+  claim if @stage is :defending(_) {
+    every event in result { event is :replied(_, _) }
+  }
+
+  claim if result.is_empty() { @stage == old @stage }
+  claim every event in result { is_founded(event, @paper.archive, (old @paper).town) }
+  claim announces_change(result, old @paper, self)
+
   var events = List<Event>()
-  while @would_take(answer) { events.append(@answer(answer)) }
+  while @would_take(answer) {
+    invariant @paper.archive.columns == was.columns
+    invariant @paper.archive.replies == was.replies + replies_in(events)
+    invariant @paper.subscribers == (old @paper).subscribers + events.sum(worth)
+    invariant every event in events { is_repeat_or_news(event, answer, was) }
+    invariant is_watched(events, (old @paper).subscribers)
+    invariant if events.is_empty() { @stage == old @stage }
+    invariant every event in events { is_founded(event, @paper.archive, (old @paper).town) }
+    invariant announces_change(events, old @paper, self)
+    invariant if @stage is :defending(_) {
+      every event in events { event is :replied(_, _) }
+    }
+
+    invariant is_same_town(old @paper, @paper)
+    invariant if @stage is :advising(letter) and @stage != old @stage {
+      is_fit_to_send(letter, @paper)
+    }
+
+    events.append(@answer(answer))
+  }
+
   events
 }
 
