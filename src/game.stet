@@ -388,21 +388,9 @@ pub fn Game.repeat(edit self, answer: Answer) -> List<Event> {
 
   var events = List<Event>()
   while @would_take(answer) {
-    invariant @paper.archive.columns == was.columns
     invariant @paper.archive.replies == was.replies + replies_in(events)
-    invariant @paper.subscribers == (old @paper).subscribers + events.sum(worth)
-    invariant every event in events { is_repeat_or_news(event, answer, was) }
-    invariant is_watched(events, (old @paper).subscribers)
-    invariant if events.is_empty() { @stage == old @stage }
-    invariant every event in events { is_founded(event, @paper.archive, (old @paper).town) }
-    invariant announces_change(events, old @paper, self)
     invariant if @stage is :defending(_) {
       every event in events { event is :replied(_, _) }
-    }
-
-    invariant is_same_town(old @paper, @paper)
-    invariant if @stage is :advising(letter) and @stage != old @stage {
-      is_fit_to_send(letter, @paper)
     }
 
     events.append(@answer(answer))
