@@ -4,7 +4,8 @@
 - What should `all 3` do when a later complainer's clipping doesn't differ in detail 3? The ticket
   "Let me say it once" has the reply go for everyone, but rule 3 forbids accepting it, and rule 2
   forbids passing them over. For now that person isn't given the reply, and asks in full, at no
-  cost. They could instead turn it down for 5 subscribers, but the player hasn't seen their clipping.
+  cost. They could instead turn it down for 5 subscribers, but the player hasn't seen their
+  clipping.
 
 ## Rules that must always hold
 1. I'm only accused over a column that I really printed earlier, whose advice was different, and

@@ -30,6 +30,10 @@ Type `a`, `b` or `c` for the advice and then `1` to `6` for the detail, or both 
 Answer a complaint with `1` to `6`, `w` to withdraw or `s` for silence. `code`, `columns`, `read 2`,
 `look`, `help` and `quit` work at any time. Nothing is saved.
 
+When several people complain in one week, `all 3`, `all w` or `all s` says it once. If the first of
+them takes the reply, it goes for the rest, at the usual cost each. Anyone whose clipping doesn't
+differ in that detail still asks in full, and needs a reply of their own.
+
 After the change, `times 3` says that times have changed since No. 3, while a letter waits. At a
 complaint, `t` says it of the column that's quoted.
 
@@ -48,6 +52,12 @@ words, and they don't rule out a crash.
 - A distinction is judged on the detail that was named. It's accepted if the two cases differ in
   that detail, and never otherwise. After a false one the same person asks again, unless its cost
   ends the season. No exception takes a column's advice away from the case that it was written for.
+- A reply for all is forgotten when the next column is printed, and no complaint about that column
+  is answered by the line that prints it.
+- When a reply is repeated, each complainer gets that same reply, nobody turns it down, and what's
+  charged for is just what's recorded. It goes on until the week's complaints are settled, the paper
+  is below 200, or someone's case doesn't differ in that way. No rule is withdrawn or met with
+  silence twice in a week.
 - A reader who doesn't ask follows a column that's already published, not withdrawn, not outdated
   and not excepted for them. It has the most points by the scoring in NOTES.md, and is the newest in
   a tie. If their very case has been answered, and the answer is neither withdrawn nor outdated,
@@ -88,6 +98,10 @@ words, and they don't rule out a crash.
 - That a town plays as it did before towns could change, until its change or with `--change 0`. Six
   seasons that were recorded then are replayed, and six that see the change are compared with
   `--change 0` up to the change.
+- That a season without `all` plays as it did before there was one. Five more recorded seasons, with
+  queues of complainers, are replayed.
+- That a reply is repeated just when `all` was typed and taken, even after someone it didn't fit,
+  and that the complainers keep their names and the mail follows. The audit covers `all` too.
 - That two readers write in each week, whenever every kind of trouble has some column to follow.
 - That advice still awaits its reason after a plea.
 - Reading commands and options, and that good judgment beats guessing.

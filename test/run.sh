@@ -41,7 +41,7 @@ expect_text 'No. 1. To Mrs. Abbott, about the ladder.'
 [ "$(grep -c "typesetter can't use that" out)" = 99999 ]
 expect_text 'You leave the Bugle with 335 subscribers.'
 
-# A reply for all can be typed as often as one likes, but only this week's three complainers hear it.
+# A reply for all can be typed as often as one likes, but only three complainers hear it.
 { printf 'b2\na5\na1\nc1\n'; yes 'all w' | head -n 100000; } | "$PROGRAM" --town 12 > out
 [ "$(grep -c '^You withdraw No' out)" = 3 ]
 [ "$(grep -c 'asks the same about' out)" = 2 ]
