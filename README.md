@@ -39,46 +39,67 @@ complaint, `t` says it of the column that's quoted.
 
 ## What's proved
 
-These hold of the game's data, for every town and every move. The proofs stop short of the printed
-words, and they don't rule out a crash.
+These hold of the game's data, for every town and every move. That a typed line makes the move that
+you meant, and that the printed words match the data, are only tested. The proofs don't rule out a
+crash.
 
-- The column that's printed is this week's letter, with the advice and the reason given. No move and
-  no typed line changes or removes a column or a reply.
-- An accusation cites an earlier column whose advice was different and whose stated reason is also
-  true of the new letter. Of several, it cites the most similar case, and the oldest in a tie.
-- Every such column has to be answered for before the mail or the next letter comes. There are just
-  four excuses: it was withdrawn, it's outdated, an exception to it covers the new case, or its rule
-  was met with silence this same week. A reply that's accepted ends its complaint.
-- A distinction is judged on the detail that was named. It's accepted if the two cases differ in
-  that detail, and never otherwise. After a false one the same person asks again, unless its cost
-  ends the season. No exception takes a column's advice away from the case that it was written for.
-- A reply for all is forgotten when the next column is printed, and no complaint about that column
-  is answered by the line that prints it.
-- When a reply is repeated, each complainer gets that same reply, nobody turns it down, and what's
-  charged for is just what's recorded. It goes on until the week's complaints are settled, the paper
-  is below 200, or someone's case doesn't differ in that way. No rule is withdrawn or met with
-  silence twice in a week.
-- A reader who doesn't ask follows a column that's already published, not withdrawn, not outdated
-  and not excepted for them. It has the most points by the scoring in NOTES.md, and is the newest in
-  a tie. If their very case has been answered, and the answer is neither withdrawn nor outdated,
-  they follow a column about that case.
-- A result is what the followed column's advice comes to in that person's case, by the town's mind
-  at the time. A bad one is blamed on a fact that's true of the case, that the town cares about, and
+A *case* is a letter's six details. A *rule* is a column's advice together with its reason.
+
+Columns and complaints:
+
+- Each column answers that week's letter, with the advice and the reason that you gave. Nothing that
+  you type changes or removes an earlier column or reply.
+- A complaint quotes an earlier column whose advice was different, and whose reason is also true of
+  the new letter. Of several, it quotes the most similar case, and the oldest in a tie.
+- You have to answer for every such column before the mail or the next letter comes. There are just
+  four excuses: it's withdrawn, it's outdated, an exception to it covers the new case, or you met
+  its rule with silence this same week. A reply that's accepted ends its complaint.
+- A difference is accepted if the two cases differ in the detail that you named, and never
+  otherwise. After a false one the same person asks again, unless its cost ends the season.
+- No exception takes a column's advice away from the case that it was written for.
+
+Saying it once:
+
+- A reply given with `all` never answers a complaint in a later week.
+- Once the game starts repeating a reply, each complainer gets the same one, and nobody turns it
+  down. It stops only when the week's complaints are settled, you're below 200 subscribers, or
+  someone's clipping doesn't differ in that detail. That `all` starts it, with the reply that you
+  typed, is only tested.
+- You pay once for each withdrawal or silence that's recorded, and for no other. No rule is
+  withdrawn or met with silence twice in a week.
+
+Letters and the mail:
+
+- A reader who doesn't ask follows a column that's already published, and isn't withdrawn, outdated
+  or under an exception that covers them. They pick the closest by the scoring in NOTES.md, and the
+  newest in a tie. If you've answered their very case, and that answer is neither withdrawn nor
+  outdated, they follow a column about that case.
+- Advice goes well just when it's right for that person's own case, by what the town thinks at the
+  time. A bad result is blamed on a detail that's true of the case, that the town cares about, and
   that points toward better advice.
-- The town changes its mind once, between the mail and the letter of the chosen week, to the mind
-  that NOTES.md gives. It's announced then and only then. With week 0, or in a season that has
-  ended, it never does.
-- A plea that times have changed can be made just when NOTES.md says. It's accepted exactly when the
-  column was right for its own letter before the change, and is wrong for it now. That outdates that
-  column alone, and settles any complaint about it. Nobody follows or quotes it again.
+- No request for advice repeats a story or a case that you've answered. Readers who don't ask can
+  repeat either.
+- Every second request is a case for which your columns, when it arrives, give wrong advice or none,
+  unless no unused story has such a case.
+
+When times change:
+
+- The town changes its mind once, just before the chosen week's letter, in the way that NOTES.md
+  gives. It's announced then and only then. With `--change 0`, or once the season has ended, it
+  never does.
+- After the change, you can plead that times have changed for any column from before it that's
+  neither withdrawn nor outdated. At a complaint, you can plead only for the one that's quoted.
+- The plea is accepted exactly when the column was right for its own letter before the change, and
+  is wrong for it now. That outdates that column alone, and settles any complaint that quotes it.
+  Nobody follows or quotes it again.
 - A refused plea records nothing. After any plea that doesn't settle a complaint, the same letter or
   complaint waits, unless the cost ends the season.
-- Subscribers start at 300, and change by just the amounts in NOTES.md. The column is dropped
-  exactly when a reply, a plea or a week's mail leaves them below 200, and otherwise a season that's
-  played out has twelve weeks.
-- No request for advice repeats a story or a situation that has been answered. Every second one is a
-  case that the columns get wrong or don't reach when it comes, by the town's mind at the time,
-  unless none of the unused stories has such a case.
+
+Subscribers:
+
+- They start at 300, and change by just the amounts in NOTES.md.
+- You're dropped exactly when a reply, a plea or a week's mail leaves you below 200. Otherwise a
+  season lasts twelve weeks, unless you resign.
 
 ## What's checked as it runs
 
