@@ -40,3 +40,38 @@ One small bug, in the mail. I found no fault in SPEC.md's three rules, in the sc
   which puts a lasting exception into the code. Should the game say so, or stop repeating there?
 - **The stop press can suggest a command that's refused.** With `--town 7 --change 3` and `c1`,
   `a1`, `w`, it says "type times 1", though No. 1 is withdrawn. Typing that costs nothing.
+
+## 2027-01-07, a second look at the same code
+
+No new bug. The one above is still there, and the first point for the owner below is akin to it.
+
+### What I tried
+- Rules 9 and 12 against builds of the commits before each ticket (63eb409 and ee637d0). In 4,000
+  random seasons, none of which typed `help`, the text was the same byte for byte wherever those
+  rules say so, apart from `--change 0` in the closing line.
+- Whether looking changes anything. With and without `code`, `columns`, `read`, `look` and refused
+  lines, 4,000 seasons had the same mail and last page. No line was over 78 characters.
+- The printed code against what readers do, over about 100,000 readers' letters. Nobody followed a
+  repealed article, or went against an exception unless it said "But see" of the column followed.
+- Whether the game can be won. In 500 towns, a player who knew both minds and never pleaded finished
+  with 390 to 615 subscribers, and got the best send-off in 207.
+- A real terminal: Ctrl-D on an empty and a half-typed line, Ctrl-C, stopping and resuming, an arrow
+  key, backspace and pasted lines. Also non-blocking input, a byte-order mark, repeated options, and
+  numbers such as `007` and `+1`. Full or closed output gives a message and exit 101.
+
+### For the owner to decide
+- **A reader can have two mothers-in-law, or two fathers-in-law.** With `--town 30` and `a5`, `b6`,
+  `a5`, `4`, `a5`, `b6`, `3`, `w`, `a5`, `a5`, `a5`, `a5`, Mrs. Gantry writes in week 2 of "My
+  mother-in-law, Opal", who is having hard times, and in week 9 of "My mother-in-law, Doris", who is
+  doing nicely. It happened in 49 of 669 random seasons that reached week 12. That's possible in
+  life, so I don't count it as a bug. But the stories are different ones, so just keeping a reader
+  from repeating a story won't stop it. Should it be mended along with that bug?
+- **The code of manners can read as if a live rule were dead.** Both of these follow NOTES.md, and
+  the column numbers tell the truth, but a player could misjudge what readers will do.
+  - With `--town 13` and `b5`, `c5`, `w`, `b5`, Article 1 ends "Taken back when Judge Bascombe
+    (No. 2) was told...", although No. 3 has put it back in force. Nothing says that it's restored.
+  - With `--town 27` and `b3`, `a6`, `b3`, `4`, `a6`, `b3`, `4`, Article 2 has both "Except where
+    they are doing nicely" and "Except where they are having a hard time", which between them cover
+    everybody. Only "But see" hints that No. 2 and No. 4 each still stand for their own half.
+- **Ctrl-C loses a new town's number.** It's printed only on the last line, so a player who gave no
+  `--town` and leaves that way can't meet the same people again. `quit` and Ctrl-D do print it.
