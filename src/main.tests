@@ -719,3 +719,32 @@ test "the editor looks after each repeated reply, and the rest go unheard" with 
   typed = "a3\nb5\na6\nc6\n2\n2\n3\n4\nall s\n"
   check_season("--town 27", typed, "a0bb96c2f540dafa", excerpt)
 }
+
+test "a rule that's back in force says which column restored it" with scenarios {
+  excerpt = """
+    Article 1. Where you owe them a favor, have a quiet word.
+        "Even a creditor may be coughed at."
+        So told to Mrs. Abbott (No. 1, withdrawn), Mr. Pruitt (No. 3).
+        - Taken back when Judge Bascombe (No. 2, withdrawn) was told "put your
+          foot down." Restored by No. 3.
+    """
+
+  typed = "b5\nc5\nw\ncode\nb5\nw\nquit\n"
+  check_season("--town 13", typed, "3e6d02d44f61de9f", excerpt)
+}
+
+test "only the last withdrawal is followed by the columns that restored the rule" with scenarios {
+  excerpt = """
+    Article 1. Where the whole town knows, have a quiet word.
+        "When the town is shouting, murmur."
+        So told to Mrs. Abbott (No. 1, withdrawn), Mrs. Lum (No. 3, withdrawn),
+        Mr. Huckaby (No. 5), Mrs. Quill (No. 6).
+        - Taken back when Mr. Sato (No. 2, withdrawn) was told "put your foot
+          down."
+        - Taken back when Deacon Marsh (No. 4, withdrawn) was told "put your foot
+          down." Restored by No. 5, No. 6.
+    """
+
+  typed = "b6\nc6\nw\nb6\nw\nc6\nw\nb6\nw\nb6\nquit\n"
+  check_season("--town 17 --change 0", typed, "e194796224ffc02c", excerpt)
+}
