@@ -101,3 +101,55 @@ test "an outdated column whose rule is taken back is marked withdrawn, and keeps
       + "- Times have changed since No. 1. - Taken back when Mrs. Abbott (No. 3)"
   )
 }
+
+// What can happen to the rule that a promise calls for a foot down. A departure from it is answered
+// if anybody complains.
+type Step = state | depart(Answer) | outdate_oldest | outdate_newest
+type Answer = withdraw | keep_silent | distinguish
+type Steps = List<Step> where it.size <= 20
+
+test "an article is restored by just the columns that stand, if it was ever taken back" (
+  steps: Steps,
+) {
+  stated = column(promised, :foot_down, :promise)
+  var archive = archive_of([stated]), standing: List<Size> = [0], was_taken_back = false
+  for step in steps {
+    match step {
+      :state => {
+        standing.push(archive.columns.size)
+        archive.publish(stated)
+      }
+      :depart(answer) => {
+        // The exception that one departure makes doesn't cover the others.
+        case = if answer == :distinguish {
+          hard_up
+        } else {
+          Situation { ..promised, is_habit: true }
+        }
+
+        archive.publish(column(case, :let_go, :gossip))
+        cited = archive.complaint() else continue
+        match answer {
+          :withdraw => {
+            archive.withdraw(cited)
+            standing.clear()
+            was_taken_back = true
+          }
+          :keep_silent => archive.keep_silent(cited)
+          :distinguish => expect archive.distinguish(cited, :hardship)
+        }
+      }
+      :outdate_oldest => if not standing.is_empty() { archive.outdate(standing.remove(0)) }
+      :outdate_newest => if standing.pop() is some(at) { archive.outdate(at) }
+    }
+
+    code = flat_code(archive)
+    is_restored = was_taken_back and not standing.is_empty()
+    expect code.count("Restored by") == if is_restored { 1 } else { 0 }
+    if is_restored {
+      notes = code.cut_text(" Article 2").0.split_text(" - ").list()
+      last = notes.last_where(it => it.starts_with("Taken back")) else panic("no withdrawal")
+      expect last.ends_with(".\" Restored by {standing.map(at => "No. {at + 1}").join(", ")}.")
+    }
+  }
+}

@@ -440,7 +440,8 @@ fn Scrapbook.article(self, ruling: Str) -> Text {
   var text = "{mark}. Where {clause_of(first.reason)}, {first.advice}. \"{first.maxim}\" "
     + "So told to {sources.map(at => @citation(at)).join(", ")}."
 
-  for reply in @replies.filter(it => it.ruling == ruling) {
+  replies = @replies.filter(it => it.ruling == ruling)
+  for position, reply in replies {
     departure = "{@citation(reply.week)} was told \"{@cuttings[reply.week].advice}.\""
     text += match reply.said {
       :exception(tag) => {
@@ -448,7 +449,12 @@ fn Scrapbook.article(self, ruling: Str) -> Text {
         but_see = if contrary.is_empty() { "" } else { " But see {contrary.join(", ")}." }
         " - Except where {clause_of(tag)}: {departure}{but_see}"
       }
-      :withdrawal => " - Taken back when {departure}"
+      :withdrawal => {
+        is_last = not replies[position + 1..].any(it => it.said == :withdrawal)
+        names = standing.map(at => "No. {at + 1}").join(", ")
+        restored = if is_last and not standing.is_empty() { " Restored by {names}." } else { "" }
+        " - Taken back when {departure}{restored}"
+      }
       :silence => " - Yet {departure} No difference from No. {reply.quoted + 1} was shown."
       :changed_times => " - Times have changed since No. {reply.quoted + 1}."
     }
