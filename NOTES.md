@@ -20,11 +20,14 @@
    change, and is wrong for it now.
 8. Nobody follows an outdated column or accuses me over it, and what it said never changes.
 9. Until the town changes its mind, and all season with `--change 0`, it plays exactly as it did
-   before towns could change, apart from help, the closing line and replies given with `all`.
+   before towns could change, apart from help, the closing line, replies given with `all` and the
+   corrections below.
 10. A reply given with `all` never answers a complaint in a later week.
 11. I pay once for each withdrawal or silence that goes into the code, and for no other.
 12. A season in which I never type `all` plays exactly as it did before there was an `all`, apart
-    from help.
+    from help and the corrections below.
+13. An article says "Restored by" just when it has been taken back and some column of it still
+    stands, and it names just those columns.
 
 ## Other rules
 - A column scores one point for each detail that it shares with a reader, or four for its stated
@@ -98,3 +101,8 @@
   the usual menu. Once they're settled, the difference still goes for those behind them, unless
   they took a new `all`, which replaces it.
 - The editor looks after each of these replies. Below 200 the rest go unheard, and no mail comes.
+
+### Corrections
+These outrank rules 9 and 12.
+- "Restored by No. 5, No. 6." ends an article's last "Taken back" note, even if other notes follow.
+  It names the columns that are neither withdrawn nor outdated, oldest first.

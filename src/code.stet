@@ -19,26 +19,46 @@ pub fn code_of_manners(archive: Archive) -> Text {
 }
 
 fn article(archive: Archive, article_number: Int, rule: Rule) -> Text {
-  var sources = List<Size>()
-  for at, column in archive.columns {
-    if column.rule() == rule { sources.push(at) }
-  }
-
-  standing = sources.filter(at => not archive.is_retired(at))
+  standing = standing_columns(archive, rule)
   mark = if standing.is_empty() { " (repealed)" } else { "" }
   title = "Article {article_number}{mark}. Where {rule.fact.clause}, {rule.advice.words}."
-  authorities = sources.map(at => citation(archive, at)).join(", ")
+  authorities = sources(archive, rule).map(at => citation(archive, at)).join(", ")
 
   var text = hanging("", "    ", title)
     + indented("    ", "\"{maxim(rule.fact, rule.advice)}\"\nSo told to {authorities}.")
-  for reply in archive.replies {
+  restored = restored_withdrawal(archive, rule)
+  for at, reply in archive.replies {
     if reply.rule == rule {
-      text += hanging("    - ", "      ", note(archive, reply, standing))
+      restoration = if at == restored { " Restored by {numbers(standing)}." } else { "" }
+      text += hanging("    - ", "      ", note(archive, reply, standing) + restoration)
     }
   }
 
   text
 }
+
+// The columns that state a rule and haven't been withdrawn or outdated, oldest first.
+fn standing_columns(archive: Archive, rule: Rule) -> List<Size> {
+  sources(archive, rule).filter(at => not archive.is_retired(at))
+}
+
+// If a rule has been taken back and is in force again, returns the position of the reply that last
+// took it back.
+fn restored_withdrawal(archive: Archive, rule: Rule) -> Int? {
+  if standing_columns(archive, rule).is_empty() { return none }
+  archive.replies.find_last_where(reply => reply.rule == rule and reply.defense is :withdrawal)
+}
+
+fn sources(archive: Archive, rule: Rule) -> List<Size> {
+  var found = List<Size>()
+  for at, column in archive.columns {
+    if column.rule() == rule { found.push(at) }
+  }
+
+  found
+}
+
+fn numbers(columns: [Size]) -> Text { columns.map(number).join(", ") }
 
 fn citation(archive: Archive, at: Size) -> Text {
   mark = if retirement(archive, at) is some(word) { ", {word}" } else { "" }
@@ -52,7 +72,7 @@ fn note(archive: Archive, reply: Reply, standing: [Size]) -> Text {
   match reply.defense {
     :distinction(fact) => {
       contrary = standing.filter(at => archive.columns[at].letter.situation.has(fact))
-      but_see = if contrary.is_empty() { "" } else { " But see {contrary.map(number).join(", ")}." }
+      but_see = if contrary.is_empty() { "" } else { " But see {numbers(contrary)}." }
       "Except where {fact.clause}: {departure}{but_see}"
     }
     :withdrawal => "Taken back when {departure}"
