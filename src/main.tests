@@ -749,3 +749,29 @@ test "only the last withdrawal is followed by the columns that restored the rule
   typed = "b6\nc6\nw\nb6\nw\nc6\nw\nb6\nw\nb6\nquit\n"
   check_season("--town 17 --change 0", typed, "e194796224ffc02c", excerpt)
 }
+
+test "someone whom a difference for all doesn't fit is introduced, and again by look"
+    with scenarios {
+  excerpt = """
+    No. 1 says "first time" too, so difference 2 won't do for Mr. Novak. It still
+    goes for anyone behind.
+
+    Mr. Novak stops you outside the bank:
+    """
+
+  typed = "b2\na5\na1\nc1\nall 2\nlook\nw\nquit\n"
+  check_season("--town 12", typed, "a99467dfc8af0176", excerpt)
+}
+
+test "after they turn a reply down, only the menu is repeated" with scenarios {
+  excerpt = """
+    Mr. Novak taps the clipping. "That is no difference at all. It says 'first
+    time' for Mrs. Abbott too."
+        (-5 subscribers)
+
+    What is the difference?
+    """
+
+  typed = "b2\na5\na1\nc1\nall 2\n2\nall s\nquit\n"
+  check_season("--town 12", typed, "cb32472715ed64e6", excerpt)
+}
