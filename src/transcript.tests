@@ -202,6 +202,18 @@ fn Scrapbook.note_complaint(edit self, at: Int, block: Str) {
   @accusation = block
 }
 
+// The open complaint's speech. If a difference for all is in force, the player is first told why it
+// wasn't given, and that it isn't over.
+fn Scrapbook.speech(self) -> List<Text> {
+  reply = @for_all else return [@accusation]
+  quoted = @quoted else panic("nobody complained")
+  tag = @cuttings[quoted].tags[(reply.to_int() else panic("{reply} fits everyone")) - 1]
+  name = @accusation.words().list()[..2].join(" ")
+  preface = "No. {quoted + 1} says \"{tag}\" too, so difference {reply} won't do for {name}. "
+    + "It still goes for anyone behind."
+  [preface, @accusation]
+}
+
 // The paragraph that follows "asks the same" gives that same person the reply for all.
 fn Scrapbook.note_repeat(edit self, typed: Str, reception: Str) {
   reply = copy (@for_all else panic("nothing was said to all"))
@@ -385,7 +397,13 @@ fn Scrapbook.enter(edit self, edit desk: Desk, typed: Str) {
   for at, block in blocks {
     if at > 0 and blocks[at - 1].contains(" asks the same about ") { @note_repeat(typed, block) }
     @read(block)
+    if block.contains("every bit as true") {
+      expect blocks[..at + 1].last_items(@speech().size) == @speech()
+    }
   }
+
+  is_misfit = @for_all is not none and blocks.any(block => block.contains("every bit as true"))
+  expect blocks.count(block => block.contains("won't do for")) == if is_misfit { 1 } else { 0 }
 
   if blocks.has("-- The mail --") { @count_readers(blocks) }
   if not desk.is_open() {
@@ -424,6 +442,12 @@ fn Scrapbook.look_back(self, edit desk: Desk, at: Int) {
   expect blocks[0] == @requests[at].text and read_cutting(blocks[1]) == @cuttings[at]
   columns = blocks_of(desk.respond("columns")).filter(block => block.starts_with("No. "))
   expect columns.map(block => read_cutting(block)) == @cuttings
+}
+
+// `look` repeats all that the complainer came with, and then the clipping and the menu.
+fn Scrapbook.look_at_complaint(self, edit desk: Desk) {
+  blocks = blocks_of(desk.respond("look"))
+  expect blocks[..blocks.size - 2] == @speech()
 }
 
 fn Scrapbook.citation(self, at: Int) -> Text {
@@ -580,6 +604,7 @@ fn audit(town: u64, change_week: ChangeWeek, seed: u64, says_all: Bool = false) 
     }
 
     if desk.is_open() { book.look_back(edit desk, rng.below(book.cuttings.size)) }
+    if desk.is_open() and book.quoted is not none { book.look_at_complaint(edit desk) }
   }
 
   book
