@@ -1,11 +1,7 @@
 # Notes
 
 ## Open questions
-- What should `all 3` do when a later complainer's clipping doesn't differ in detail 3? The ticket
-  "Let me say it once" has the reply go for everyone, but rule 3 forbids accepting it, and rule 2
-  forbids passing them over. For now that person isn't given the reply, and asks in full, at no
-  cost. They could instead turn it down for 5 subscribers, but the player hasn't seen their
-  clipping.
+None.
 
 ## Rules that must always hold
 1. I'm only accused over a column that I really printed earlier, whose advice was different, and
@@ -97,9 +93,11 @@
   under the names that they'd have had. Each gets one line, "Mr. Novak asks the same about No. 1.",
   and then the usual paragraph, cost and note in the code. Someone whose complaint an earlier reply
   has settled never turns up.
-- A later complainer whose clipping doesn't differ in the detail makes the usual speech, and gets
-  the usual menu. Once they're settled, the difference still goes for those behind them, unless
-  they took a new `all`, which replaces it.
+- A later complainer whose clipping doesn't differ in the detail makes the usual speech, at no
+  cost, and gets the usual menu. Once they're settled, the difference still goes for those behind
+  them, unless they took a new `all`, which replaces it.
+- A paragraph before that speech says why they ask, and that the difference "still goes for anyone
+  behind", even if nobody is. `look` repeats it with the speech. It doesn't come with the menu alone.
 - The editor looks after each of these replies. Below 200 the rest go unheard, and no mail comes.
 
 ### Corrections

@@ -1,5 +1,6 @@
 // How letters, columns and the arguments about them look in print.
 import ./archive { Archive, Column, Reply }
+import ./command { detail_key }
 import ./game { Complaint }
 import ./letter { Letter }
 import ./maxims { maxim }
@@ -96,6 +97,13 @@ pub fn accusation(archive: Archive, complaint: Complaint) -> Text {
 // Stands in for the accusation when the player has already said what the reply is.
 pub fn same_question(complaint: Complaint) -> Text {
   "{complaint.writer} asks the same about {number(complaint.cited)}."
+}
+
+// Says why the difference that was given for all hasn't answered this complaint.
+pub fn misfit(archive: Archive, complaint: Complaint, detail: Detail) -> Text {
+  fact = archive.columns[complaint.cited].letter.situation.fact(detail)
+  "{number(complaint.cited)} says \"{fact.tag}\" too, so difference {detail_key(detail)} won't do "
+    + "for {complaint.writer}. It still goes for anyone behind."
 }
 
 pub fn reception(archive: Archive, complaint: Complaint, reply: Reply) -> Text {

@@ -207,7 +207,13 @@ fn Desk.waiting(self) -> Text {
       title = heading("WEEK {week} OF {season_weeks}: {paper.subscribers} SUBSCRIBERS")
       spaced([title, clippings.request(letter), @question()])
     }
-    :defending(complaint) => spaced([clippings.accusation(paper.archive, complaint), @question()])
+    :defending(complaint) => {
+      speech = spaced([clippings.accusation(paper.archive, complaint), @question()])
+
+      // While there's a difference for all, only someone whom it doesn't fit is left waiting.
+      some(:distinguish(detail)) = @answer_for_all else return speech
+      spaced([paragraph(clippings.misfit(paper.archive, complaint, detail)), speech])
+    }
     :over(ending) => farewell(paper, ending)
   }
 }

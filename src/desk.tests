@@ -149,16 +149,39 @@ test "a difference that was turned down isn't given to anyone else" {
   expect desk.respond("2") == plain.respond("2")
 }
 
+const not_for_novak = """
+  No. 1 says "first time" too, so difference 2 won't do for Mr. Novak. It still
+  goes for anyone behind.
+
+
+  """
+
+// She's the last in the queue.
+const not_for_delgado = """
+  No. 3 says "in-laws" too, so difference 1 won't do for Mrs. Delgado. It still
+  goes for anyone behind.
+
+
+  """
+
 test "someone whose case doesn't differ in that way asks in full, at no cost" {
   var desk = with_queue(), plain = with_queue()
-  expect desk.respond("all 2") == plain.respond("2")
-  expect desk.respond("look").starts_with("Mr. Novak stops you outside the bank:")
+  speech = "Mr. Novak stops you outside the bank:"
+  expect desk.respond("all 2") == plain.respond("2").replace(speech, not_for_novak + speech)
+  expect desk.respond("look").starts_with(not_for_novak + speech)
   expect desk.respond("all 2") == plain.respond("2")
 
   desk = with_queue()
   printed = desk.respond("all 1")
   expect printed.contains("Mr. Novak asks the same about No. 1.") and printed.count("asks the") == 1
-  expect printed.ends_with(with_queue("1 1").waiting()) and not printed.contains("subscribers)")
+  expect printed.ends_with(not_for_delgado + with_queue("1 1").waiting())
+  expect not printed.contains("subscribers)")
+}
+
+test "where only the menu is repeated, the player isn't told again why they ask" {
+  var desk = with_queue("all2"), plain = with_queue("2")
+  line = each("2", "all 6", "t", "ladder", "help", "code", "columns", "read 1")
+  expect desk.respond(line) == plain.respond(line)
 }
 
 test "the difference still goes for those behind them" {
@@ -178,7 +201,7 @@ test "it goes for them after a plea too" {
 
 test "a new all replaces it, but only if it's taken" {
   expect with_queue("all2 allw").game.paper.archive == with_queue("2 w w").game.paper.archive
-  expect with_queue("all2 all1").waiting() == with_queue("2 1").waiting()
+  expect with_queue("all2 all1").waiting() == not_for_delgado + with_queue("2 1").waiting()
   expect with_queue("all2 all6 3").game.paper.archive == with_queue("2 6 3 2").game.paper.archive
 }
 
