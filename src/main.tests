@@ -775,3 +775,12 @@ test "after they turn a reply down, only the menu is repeated" with scenarios {
   typed = "b2\na5\na1\nc1\nall 2\n2\nall s\nquit\n"
   check_season("--town 12", typed, "cb32472715ed64e6", excerpt)
 }
+
+test "the stop press doesn't suggest a plea for a withdrawn column" with scenarios {
+  excerpt = """
+    has your old clippings. If one was right then and is wrong now, say so." (To
+    say so of No. 2, type times 2.)
+    """
+
+  check_season("--town 7 --change 3", "c1\na1\nw\ntimes 2\nquit\n", "13e15fa60f998de4", excerpt)
+}
