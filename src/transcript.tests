@@ -49,6 +49,7 @@ type Scrapbook {
   results: List<Result> = [],
   replies: List<Reply> = [],
   pleas: List<Plea> = [],
+  suggested: Int? = none,  // The cutting that the stop press gave as its example.
   requests: List<Request> = [],
   cuttings: List<Cutting> = [],
   exceptions: List<(Text, Text)> = [],  // A ruling, and the tag that it doesn't apply to.
@@ -382,6 +383,16 @@ fn Scrapbook.count_readers(self, mail: [Text]) {
   expect readers == 2 or (readers < 2 and not is_all_covered)
 }
 
+// What the stop press says to type is heard as a plea, for the oldest column that isn't withdrawn.
+fn Scrapbook.try_suggestion(edit self, desk: Desk, notice: Str) {
+  var rehearsal = copy desk
+  expect rehearsal.respond(between(notice, ", type ", ".)")).starts_with("Mr. Grimsby ")
+
+  oldest = @cuttings.find_where(it => it.mark != :withdrawn) else panic("all are withdrawn")
+  expect notice.ends_with("(To say so of No. {oldest + 1}, type times {oldest + 1}.)")
+  @suggested = oldest
+}
+
 // Types a line, and reads all that comes back.
 fn Scrapbook.enter(edit self, edit desk: Desk, typed: Str) {
   output = desk.respond(typed)
@@ -405,6 +416,7 @@ fn Scrapbook.enter(edit self, edit desk: Desk, typed: Str) {
   is_misfit = @for_all is not none and blocks.any(block => block.contains("every bit as true"))
   expect blocks.count(block => block.contains("won't do for")) == if is_misfit { 1 } else { 0 }
 
+  if blocks.find("-- Stop press --") is some(at) { @try_suggestion(desk, blocks[at + 1]) }
   if blocks.has("-- The mail --") { @count_readers(blocks) }
   if not desk.is_open() {
     @check_reproaches(blocks)
@@ -631,6 +643,7 @@ test "the audit meets exceptions, withdrawals and whole seasons" {
 test "the audit meets seasons that see the change, and seasons that end too soon" {
   books = List.filled_by(44, seed => audit(u64(seed), 2 + seed % 11, u64(seed)))
   expect books.count(book => book.has_changed) > 10
+  expect Set.of(books.filter_map(book => book.suggested)).size >= 3
   expect books.any(book => not book.has_changed and book.cuttings.size + 1 == book.change_week)
 }
 
