@@ -24,6 +24,7 @@ None.
     from help and the corrections below.
 13. An article says "Restored by" just when it has been taken back and some column of it still
     stands, and it names just those columns.
+14. The stop press only suggests a plea that I'm allowed to make.
 
 ## Other rules
 - A column scores one point for each detail that it shares with a reader, or four for its stated
@@ -104,3 +105,4 @@ None.
 These outrank rules 9 and 12.
 - "Restored by No. 5, No. 6." ends an article's last "Taken back" note, even if other notes follow.
   It names the columns that are neither withdrawn nor outdated, oldest first.
+- The stop press's example is the oldest column that isn't withdrawn, even if that plea would fail.

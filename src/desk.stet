@@ -28,15 +28,18 @@ const welcome = """
 
   """
 
-const stop_press = """
-  -- Stop press --
-
-  A new minister has come to Tuttle Falls, and has preached for two hours. "The
-  town has changed its mind about what matters," says Mr. Grimsby, "but it still
-  has your old clippings. If one was right then and is wrong now, say so." (To
-  say so of No. 1, type times 1.)
-
+fn stop_press(game: Game) -> Text {
+  example = game.oldest_pleadable() else panic("the latest column can't have been withdrawn")
   """
+    -- Stop press --
+
+    A new minister has come to Tuttle Falls, and has preached for two hours. "The
+    town has changed its mind about what matters," says Mr. Grimsby, "but it still
+    has your old clippings. If one was right then and is wrong now, say so." (To
+    say so of No. {example + 1}, type times {example + 1}.)
+
+    """
+}
 
 const help = """
   a, b, c    Choose your advice. You can change it until you give a reason.
@@ -173,7 +176,7 @@ fn Desk.narrate(edit self, events: [Event]) -> Text {
       :rejected(complaint, detail) => paragraph(clippings.rejection(archive, complaint, detail))
       :rebuffed(complaint) => paragraph(clippings.rebuff(complaint))
       :reported(report) => result_letter(archive, report, @outcomes_shown)
-      :mind_changed => stop_press
+      :mind_changed => stop_press(@game)
     }
 
     blocks.push(story + gain_line(event.gain()))

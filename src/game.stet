@@ -426,6 +426,15 @@ pub fn Game.can_plead(self, at: Int) -> Bool {
     and not @paper.archive.is_retired(at)
 }
 
+// The oldest column for which the player can say so, truly or not.
+pub fn Game.oldest_pleadable(self) -> Size? {
+  for at in 0..@paper.archive.columns.size {
+    if @can_plead(at) { return at }
+  }
+
+  none
+}
+
 // Says that times have changed since the column at `at`, and returns what comes of it.
 pub fn Game.plead(edit self, at: Size) -> List<Event> {
   require @can_plead(at)
