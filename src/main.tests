@@ -784,3 +784,33 @@ test "the stop press doesn't suggest a plea for a withdrawn column" with scenari
 
   check_season("--town 7 --change 3", "c1\na1\nw\ntimes 2\nquit\n", "13e15fa60f998de4", excerpt)
 }
+
+test "a reader who has already sent in a story is passed over" with scenarios {
+  excerpt = """
+    Major Peavey followed No. 5 without asking. It was a disaster.
+        [in-laws, first time, a promise, hard times, favor owed, private]
+        My father-in-law, Homer, took the carving knife out of my hand at my own
+    """
+
+  check_season("--town 11", "c2\n".repeat(11), "e000b0bf42d542d9", excerpt)
+}
+
+test "a reader who has already written about their mother-in-law is passed over" with scenarios {
+  excerpt = """
+    Mr. Pruitt followed No. 9 without asking. It went well.
+        [in-laws, first time, a promise, good times, favor owed, town talk]
+        My mother-in-law, Doris, has hung a large portrait of herself in our
+    """
+
+  typed = "a5\nb6\na5\n4\na5\nb6\n3\nw\na5\na5\na5\na5\nquit\n"
+  check_season("--town 30", typed, "c101fe0c8bc3bc50", excerpt)
+}
+
+test "complainers take their turns from whoever signed instead" with scenarios {
+  excerpt = """
+    Mrs. Okafor writes, in green ink:
+        You told Mrs. Finch, in No. 2, "Have a quiet word, because you owe them a
+    """
+
+  check_season("--town 0", "b5\n".repeat(10) + "a5\nw\nquit\n", "a67bed4de679d726", excerpt)
+}
