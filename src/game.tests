@@ -15,15 +15,57 @@ fn wise_answer(town: Town, situation: Situation) -> (Advice, Detail) {
   (advice, details.first_where(it => leaning(situation.fact(it)) == wanted) else town.chief)
 }
 
+// Whose turn it is to write in or to complain, and what each of them has sent in.
+type Rota { names: List<Text>, stories: List<Scene>, turn: Int = 0, sent: List<Letter> = [] }
+
+// Looks ahead in a new season's post. No season has as many turns as this.
+fn Rota.new(post: Post) -> Rota {
+  var for_names = copy post, for_stories = copy post
+  Rota {
+    names: List.filled_by(200, _ => for_names.stickler()),
+    stories: List.filled_by(24, _ => for_stories.reader((_, _) => true).scene),
+  }
+}
+
+fn Rota.would_repeat(self, story: Scene) -> Bool {
+  @sent.filter(it => it.writer == @names[@turn]).any(earlier => {
+    ["mother-in-law", "father-in-law", story.opening[..]].any(words => {
+      story.opening.contains(words) and earlier.scene.opening.contains(words)
+    })
+  })
+}
+
+// Checks the names in what came of a move. A reader who has nothing to follow uses up a turn too.
+fn Rota.check(edit self, events: [Event], game: Game) {
+  reports = events.filter_map(event => if event is :reported(report) { report } else { none })
+  if reports is [writer, ..] {
+    for story in copy @stories[2 * writer.followed..2 * writer.followed + 2] {
+      if reports[1..].first_where(it => it.letter.scene == story) is some(report) {
+        while @would_repeat(story) { @turn += 1 }
+        expect report.letter.writer == @names[@turn]
+        @sent.push(report.letter)
+      }
+
+      @turn += 1
+    }
+  }
+
+  if game.stage is :defending(complaint) {
+    expect complaint.writer == @names[@turn]
+    @turn += 1
+  }
+}
+
 // Plays a season with true distinctions, which for the wise are those that the town cares about.
-// It checks each letter as it comes.
+// It checks each letter as it comes, and who signs it.
 fn play(seed: u64, style: Style, change_week: ChangeWeek = usual_change_week) -> Game {
   var game = Game.new(seed, change_week), rng = random.new(seed)
+  var rota = Rota.new(game.paper.post)
   loop {
     town = game.paper.town
     var details = Detail.all.map(it => it)
     rng.shuffle(edit details)
-    match game.stage {
+    events = match game.stage {
       :advising(letter) => {
         check_letter(letter, game.paper)
         (advice, reason) = match style {
@@ -32,7 +74,7 @@ fn play(seed: u64, style: Style, change_week: ChangeWeek = usual_change_week) ->
           :stubborn(advice) => (advice, details[0])
         }
 
-        _ = game.advise(advice, reason)
+        game.advise(advice, reason)
       }
       :defending(complaint) => {
         columns = game.paper.archive.columns
@@ -40,10 +82,12 @@ fn play(seed: u64, style: Style, change_week: ChangeWeek = usual_change_week) ->
         now = columns[columns.size - 1].letter.situation
         if style == :wise { details = [town.chief, town.second, town.third] }
         found = details.first_where(it => then.fact(it) != now.fact(it))
-        _ = game.answer(if found is some(detail) { :distinguish(detail) } else { :withdraw })
+        game.answer(if found is some(detail) { :distinguish(detail) } else { :withdraw })
       }
       :over(_) => return game
     }
+
+    rota.check(events, game)
   }
 }
 
@@ -62,6 +106,11 @@ test "even the wise have some explaining to do, and they see out the season" (se
   game = play(seed, :wise)
   expect game.stage == :over(:finished) and game.paper.archive.columns.size == 12
   expect not game.paper.archive.replies.is_empty()
+}
+
+// Repeats only threaten late in a season, which the wise always reach.
+test "readers and complainers take turns, and only those who'd repeat themselves are passed over" {
+  _ = play(u64(each(0..100)), :wise)
 }
 
 test "someone who always gives the same advice is never accused" (seed: u64, advice: Advice) {

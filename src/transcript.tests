@@ -51,6 +51,7 @@ type Scrapbook {
   pleas: List<Plea> = [],
   suggested: Int? = none,  // The cutting that the stop press gave as its example.
   requests: List<Request> = [],
+  topics: List<(Text, Text)> = [],  // Who has written about what, whether or not they asked.
   cuttings: List<Cutting> = [],
   exceptions: List<(Text, Text)> = [],  // A ruling, and the tag that it doesn't apply to.
   ignored: List<Text> = [],             // The rulings that were met with silence this week.
@@ -293,6 +294,14 @@ fn Scrapbook.note_result(edit self, block: Str, followed: Cutting) {
   @results.push(Result { tags: tags_in(block), advice: followed.advice, steps_off, blamed })
 }
 
+// Nobody tells a story twice, or has two about a mother-in-law or two about a father-in-law.
+fn Scrapbook.note_story(edit self, writer: Str, story: Str) {
+  parent = ["mother-in-law", "father-in-law"].first_where(it => story.contains(it))
+  topic: (Text, Text) = (writer, parent else subject_told(story))
+  expect not @topics.has(topic)
+  @topics.push(topic)
+}
+
 // A reader quotes the column that they followed, and says truly how it bears on their own trouble.
 fn check_analogy(block: Str, followed: Cutting) {
   opening = between(block, "] ", " You told")
@@ -322,6 +331,7 @@ fn Scrapbook.read(edit self, block: Str) {
   } else if block.starts_with("Dear Neighbor,") {
     expect @requests.size == @cuttings.size
     @requests.push(read_request(block))
+    @note_story(@asked().writer, block)
   } else if block.starts_with("What do you advise") {
     choices = "a Let it go b Have a quiet word c Put your foot down"
     expect block == "What do you advise {@asked().writer}? {choices}"
@@ -368,6 +378,7 @@ fn Scrapbook.read(edit self, block: Str) {
     at = position_in(block, " without")
     expect @closest(tags_in(block)) == at
     check_analogy(block, @cuttings[at])
+    @note_story(block.cut_text(" followed No. ").0, between(block, "] ", " You told"))
     @note_result(block, @cuttings[at])
   }
 }
