@@ -25,6 +25,8 @@ None.
 13. An article says "Restored by" just when it has been taken back and some column of it still
     stands, and it names just those columns.
 14. The stop press only suggests a plea that I'm allowed to make.
+15. In a season, no reader sends in the same story twice, or two about a mother-in-law, or two about
+    a father-in-law.
 
 ## Other rules
 - A column scores one point for each detail that it shares with a reader, or four for its stated
@@ -106,3 +108,8 @@ These outrank rules 9 and 12.
 - "Restored by No. 5, No. 6." ends an article's last "Taken back" note, even if other notes follow.
   It names the columns that are neither withdrawn nor outdated, oldest first.
 - The stop press's example is the oldest column that isn't withdrawn, even if that plea would fail.
+- Readers and complainers take turns from one list of names. A reader who would break rule 15 is
+  passed over: the next in turn who wouldn't signs that same letter, and the turns go on from there.
+  Different people may share a story.
+- A reader who finds nothing to follow still uses up a turn. They've sent nothing in, so they aren't
+  passed over, and can tell that story later.

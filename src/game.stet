@@ -558,7 +558,7 @@ fn reports(edit post: Post, archive: Archive, town: Town) -> List<Event> {
   for _ in 0..readers_per_week {
     letter = post.reader((scene, situation) => is_likely_reader(scene, situation, archive))
     if closest(archive, letter.situation) is some(at) {
-      events.push(follow(letter, false, at, archive, town))
+      events.push(follow(post.send(letter), false, at, archive, town))
     }
   }
 

@@ -40,7 +40,7 @@ const recorded_seasons: List<(Int, Text, Text)> = [
   (4, "a2 6 5 4 w b4 3 2 w", "e377ad9556472cb0"),
   (7, "a4 5 3 s c5 4 2 6 s", "c49533bfd17cbc47"),
   (11, "b5 2 3 w a2 4 5 w", "500f6d56b48d1cf0"),
-  (12, "b1 code columns", "72235476723a471d"),
+  (12, "b1 code columns", "ebe22095247d9bd0"),
   (26, "b3 1 2 3 s c3 1 2 s a3 1 2 w", "0e1bb4a6ed3cd650"),
 ]
 
@@ -62,7 +62,7 @@ const seasons_with_queues: List<(Text, Text, Text)> = [
   ("--town 26 --change 2", "b6 1 5 s c6 3 2 1 w", "0134553bdff61ee6"),
   ("--town 18 --change 7", "b4 2 3 s a5 t 2 3 w", "ddb5d5243980a363"),
   ("--town 22 --change 4", "c2 2 5 w b6 t 5 6 w", "85c83ab5ff63c2e7"),
-  ("--town 86 --change 7", "a5 6 1 s b3 t 3 2 w", "ebe5eea6ade63221"),
+  ("--town 86 --change 7", "a5 6 1 s b3 t 3 2 w", "4a1e665df4714894"),
   ("--town 21 --change 2", "c1 2 5 s b4 3 6 2 w", "8f6b779ccd4b1b33"),
 ]
 

@@ -47,6 +47,7 @@ pub type Post {
   women: Deck<Text>,
   // Wordings are used in rotation from here, so that letters in a row don't sound alike.
   first_wording: Size,
+  pub readonly sent: List<Letter> = [],  // What the readers who don't ask have sent in.
 }
 
 pub fn Post.new(take rng: random.Rng) -> Post {
@@ -96,13 +97,33 @@ pub spec fn can_tell(post: Post, case: Situation) -> Bool {
 }
 
 // Returns the trouble of a reader who doesn't ask, in a situation that's `wanted` if its scene has
-// any such.
+// any such. It uses up that reader's turn, whether or not they go on to `send` it.
 pub fn Post.reader(edit self, wanted: fn(Scene, Situation) -> Bool) -> Letter {
   scene = @readers_scenes.deal()
   possible = situations_for(scene, all_situations())
   likely = possible.filter(situation => wanted(scene, situation))
   writer = @readers.deal()
   @letter(writer, scene, @readers_scenes.dealt, if likely.is_empty() { possible } else { likely })
+}
+
+// Sends in the letter that `reader` has just returned. If its writer would repeat themselves, the
+// next in turn who wouldn't signs it instead.
+pub fn Post.send(edit self, take letter: Letter) -> Letter {
+  for _ in 0..@readers.cards.size {
+    if not @sent.any(earlier => repeats(earlier, letter)) {
+      @sent.push(letter)
+      return letter
+    }
+
+    letter.writer = @readers.deal()
+  }
+
+  panic("a season is too short for every reader to have told a story")
+}
+
+fn repeats(earlier: Letter, letter: Letter) -> Bool {
+  is_same_parent = letter.scene.parent is not none and letter.scene.parent == earlier.scene.parent
+  letter.writer == earlier.writer and (letter.scene == earlier.scene or is_same_parent)
 }
 
 // Returns the name of someone who reads the column closely.

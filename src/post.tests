@@ -44,3 +44,47 @@ test "anyone in town can sign any story" {
     }
   }
 }
+
+fn story(subject: Str) -> Scene {
+  all_scenes.first_where(it => it.subject == subject) else panic("no story of {subject}")
+}
+
+// Has the next reader send in a story, and returns who signs it.
+fn Post.signer(edit self, subject: Str) -> Text {
+  scene = story(subject)
+  @send(@letter(@readers.deal(), scene, 0, situations_for(scene, all_situations()))).writer
+}
+
+test "a reader is passed over for the same story or the same parent, and for nothing else" {
+  (first, second, is_repeat) = each(
+    ("the ladder", "the ladder", true),
+    ("the kitchen", "the portrait", true),
+    ("the roast", "the drum", true),
+    ("the ladder", "the rowboat", false),
+    ("the kitchen", "the roast", false),
+    ("the sofa", "the roast", false),
+    ("the portrait", "the pickle recipe", false),
+  )
+
+  var post = Post.new(random.new(1))
+  names = copy post.readers.cards
+  expect post.signer(first) == names[0]
+  for _ in 1..names.size { _ = post.stickler() }
+
+  turn = if is_repeat { 1 } else { 0 }
+  expect post.signer(second) == names[turn] and post.stickler() == names[turn + 1]
+}
+
+test "several readers in a row can be passed over" {
+  var post = Post.new(random.new(1))
+  names = copy post.readers.cards
+  for subject in ["the kitchen", "the portrait", "the kitchen"] { _ = post.signer(subject) }
+  for _ in 3..names.size { _ = post.stickler() }
+  expect post.signer("the portrait") == names[3] and post.stickler() == names[4]
+}
+
+test "a story is marked as being about a parent just when it says so" {
+  scene = each(all_scenes)
+  expect (scene.parent == :mother_in_law) == scene.opening.contains("mother-in-law")
+  expect (scene.parent == :father_in_law) == scene.opening.contains("father-in-law")
+}

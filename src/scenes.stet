@@ -7,10 +7,14 @@ pub table Gender | he: Str | him: Str | his: Str {
   woman          | "she"   | "her"    | "her"
 }
 
+// The relations that a person has just one of.
+pub type Parent = mother_in_law | father_in_law
+
 pub data Scene {
   trouble: Trouble,
   subject: Text,  // This follows "about".
   offender: Gender,
+  parent: Parent? = none,  // Who the offender is, if they're one of those.
   opening: Text,
   first_time: Text,
   habit: Text,
@@ -191,6 +195,7 @@ const in_laws: List<Scene> = [
     trouble: :in_laws,
     subject: "the kitchen",
     offender: :woman,
+    parent: :mother_in_law,
     opening: "My mother-in-law, <name>, rearranged my kitchen while I was at the dentist.",
     first_time: "She has never so much as moved a spoon before.",
     habit: "She does it every visit. I last saw the colander two years ago.",
@@ -217,6 +222,7 @@ const in_laws: List<Scene> = [
     trouble: :in_laws,
     subject: "the roast",
     offender: :man,
+    parent: :father_in_law,
     opening: "My father-in-law, <name>, took the carving knife out of my hand at my own table.",
     first_time: "He has always sat quietly before.",
     habit: "He does it every Sunday, and has started bringing an apron.",
@@ -243,6 +249,7 @@ const in_laws: List<Scene> = [
     trouble: :in_laws,
     subject: "the drum",
     offender: :man,
+    parent: :father_in_law,
     opening: "My father-in-law, <name>, has given our five-year-old a marching drum.",
     first_time: "His presents have always been silent until now.",
     habit: "It follows the bugle and the goose.",
@@ -256,6 +263,7 @@ const in_laws: List<Scene> = [
     trouble: :in_laws,
     subject: "the portrait",
     offender: :woman,
+    parent: :mother_in_law,
     opening: "My mother-in-law, <name>, has hung a large portrait of herself in our bedroom.",
     first_time: "She has never put up anything in our house before.",
     habit: "There is already one in the hall and a small one over the bath.",
