@@ -249,14 +249,35 @@ test "the letters keep to that rule for a player who leaves few hard cases" {
   )
 
   var game = Game.new(u64(seed), change_week: 0)
-  for move in moves.words() {
-    _ = match command.parse(move) {
-      some(:advice_and_detail(advice, reason)) => game.advise(advice, reason)
-      some(:detail(detail)) => game.answer(:distinguish(detail))
-      else => panic("{move} isn't a move")
-    }
-  }
-
+  for move in moves.words() { _ = game.make(move) }
   :advising(letter) = game.stage else panic("no letter came")
   check_letter(letter, game.paper)
+}
+
+fn Game.make(edit self, move: Str) -> List<Event> {
+  match command.parse(move) {
+    some(:advice_and_detail(advice, reason)) => @advise(advice, reason)
+    some(:detail(detail)) => @answer(:distinguish(detail))
+    some(:withdraw) => @answer(:withdraw)
+    else => panic("{move} isn't a move")
+  }
+}
+
+// In each of these, an exception and a withdrawal leave one kind of trouble with no column. Other
+// people would sign the later letters if the ones that were never written counted as sent.
+test "a reader who found nothing to follow hasn't told their story" {
+  (seed, moves) = each(
+    (247, "b2 a2 1 b2 w b2 b3 b2 b2 b3 b2 b2 b2 b2"),
+    (219, "b2 c2 1 b2 w b2 b2 b3 b6 b2 b2 b2 b2 b6"),
+    (104, "b6 a6 1 b6 w b6 b6 b5 b6 b6 b6 b4 b6 b6"),
+  )
+
+  var game = Game.new(u64(seed), change_week: 0)
+  var rota = Rota.new(game.paper.post)
+  for move in moves.words() {
+    events = game.make(move)
+    rota.check(events, game)
+  }
+
+  expect game.paper.archive.columns.size == 12 and rota.sent.size < 24
 }
