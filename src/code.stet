@@ -1,6 +1,6 @@
 // The code of local manners: an article for each rule that the column has stated, with all that has
 // been said about it since.
-import ./archive { Archive, Reply, Rule }
+import ./archive { Archive, Reply, Rule, was_outdated, was_taken_back }
 import ./clippings { number, retirement }
 import ./maxims { maxim }
 import ./page { hanging, heading, indented, spaced }
@@ -39,19 +39,63 @@ fn article(archive: Archive, article_number: Int, rule: Rule) -> Text {
 
 // The columns that state a rule and haven't been withdrawn or outdated, oldest first.
 fn standing_columns(archive: Archive, rule: Rule) -> List<Size> {
+  claim every at: Size { result.has(at) == stands_for(archive, at, rule) }
+  claim is_oldest_first(result)
+
   sources(archive, rule).filter(at => not archive.is_retired(at))
 }
 
 // If a rule has been taken back and is in force again, returns the position of the reply that last
 // took it back.
 fn restored_withdrawal(archive: Archive, rule: Rule) -> Int? {
+  spec count = archive.columns.size
+  claim (result is not none)
+    == ((any at in 0..count {
+      archive.columns[at].rule() == rule and was_taken_back(archive, at)
+    }) and any at in 0..count { stands_for(archive, at, rule) })
+
+  // No column is said to restore a rule unless it came after the rule was taken back.
+  claim if result is some(last) {
+    archive.replies.get(last) is some(reply)
+      and reply.defense is :withdrawal
+      and reply.rule == rule
+      and every at in 0..count {
+        if stands_for(archive, at, rule) { at > reply.challenged }
+      }
+  }
+
   if standing_columns(archive, rule).is_empty() { return none }
   archive.replies.find_last_where(reply => reply.rule == rule and reply.defense is :withdrawal)
 }
 
+spec fn stands_for(archive: Archive, at: Int, rule: Rule) -> Bool {
+  archive.columns.get(at) is some(column)
+    and column.rule() == rule
+    and not was_taken_back(archive, at)
+    and not was_outdated(archive, at)
+}
+
+spec fn is_oldest_first(columns: [Size]) -> Bool {
+  every j in 0..columns.size {
+    every i in 0..j { columns[i] < columns[j] }
+  }
+}
+
 fn sources(archive: Archive, rule: Rule) -> List<Size> {
+  claim every at: Size {
+    result.has(at) == (archive.columns.get(at) is some(column) and column.rule() == rule)
+  }
+
+  claim is_oldest_first(result)
+
   var found = List<Size>()
   for at, column in archive.columns {
+    invariant every seen: Size {
+      found.has(seen) == (seen < at and archive.columns[seen].rule() == rule)
+    }
+
+    invariant is_oldest_first(found)
+
     if column.rule() == rule { found.push(at) }
   }
 

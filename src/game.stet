@@ -213,11 +213,14 @@ spec fn has_mail_when_due(events: [Event], stage: Stage, archive: Archive) -> Bo
     and every at in 0..archive.columns.size { not archive.is_departure(at) }
 }
 
-// The change is announced when it comes, and at no other time. It never comes to a finished season.
+// The change is announced when it comes, and at no other time. It never comes to a finished season,
+// and there's always a plea for the stop press to suggest.
 spec fn announces_change(events: [Event], was: Paper, now: Game) -> Bool {
   has_changed = now.paper.town != was.town
   (events.last() is some(:mind_changed)) == has_changed
-    and if has_changed { now.stage is :advising(_) }
+    and if has_changed {
+      now.stage is :advising(_) and now.can_plead(now.paper.archive.columns.size - 1)
+    }
 }
 
 // The column came before the change. It went well for its own writer then, and wouldn't now.
@@ -259,6 +262,14 @@ spec fn is_ruling(
 
 spec fn replies_in(events: [Event]) -> [Reply] {
   events.filter_map(event => if event is :replied(_, reply) { reply } else { none })
+}
+
+// The letters from readers who didn't ask. The post has to remember them all, or its claim that
+// nobody repeats themselves would say nothing about the mail.
+spec fn readers_letters(events: [Event]) -> [Letter] {
+  events.filter_map(event => {
+    if event is :reported(report) and not report.did_ask { report.letter } else { none }
+  })
 }
 
 // Nobody turns a repeated answer down. Each reply is that answer, in defense of the latest column.
@@ -315,6 +326,7 @@ pub fn Game.advise(edit self, advice: Advice, reason: Detail) -> List<Event> {
   claim every event in result { is_founded(event, @paper.archive, (old @paper).town) }
   claim has_mail_when_due(result, @stage, @paper.archive)
   claim announces_change(result, old @paper, self)
+  claim @paper.post.sent == (old @paper).post.sent + readers_letters(result)
   claim @paper.subscribers == (old @paper).subscribers + result.sum(worth)
 
   :advising(letter) = @stage else panic("there's no letter to answer")
@@ -344,6 +356,7 @@ pub fn Game.answer(edit self, answer: Answer) -> List<Event> {
   claim every event in result { is_founded(event, @paper.archive, (old @paper).town) }
   claim has_mail_when_due(result, @stage, @paper.archive)
   claim announces_change(result, old @paper, self)
+  claim @paper.post.sent == (old @paper).post.sent + readers_letters(result)
   claim @paper.subscribers == (old @paper).subscribers + result.sum(worth)
 
   :defending(complaint) = @stage else panic("there's no complaint to answer")
@@ -385,6 +398,7 @@ pub fn Game.repeat(edit self, answer: Answer) -> List<Event> {
   claim if result.is_empty() { @stage == old @stage }
   claim every event in result { is_founded(event, @paper.archive, (old @paper).town) }
   claim announces_change(result, old @paper, self)
+  claim @paper.post.sent == (old @paper).post.sent + readers_letters(result)
 
   var events = List<Event>()
   while @would_take(answer) {
@@ -428,6 +442,11 @@ pub fn Game.can_plead(self, at: Int) -> Bool {
 
 // The oldest column for which the player can say so, truly or not.
 pub fn Game.oldest_pleadable(self) -> Size? {
+  claim (result is none) == every at in 0..@paper.archive.columns.size { not @can_plead(at) }
+  claim if result is some(oldest) {
+    @can_plead(oldest) and every at in 0..oldest { not @can_plead(at) }
+  }
+
   for at in 0..@paper.archive.columns.size {
     if @can_plead(at) { return at }
   }
@@ -460,6 +479,7 @@ pub fn Game.plead(edit self, at: Size) -> List<Event> {
 
   claim every event in result { is_founded(event, @paper.archive, (old @paper).town) }
   claim announces_change(result, old @paper, self)
+  claim @paper.post.sent == (old @paper).post.sent + readers_letters(result)
   claim @paper.subscribers == (old @paper).subscribers + result.sum(worth)
 
   complaint = if @stage is :defending(open) {
@@ -526,6 +546,7 @@ fn Paper.go_on(edit self, move: Event) -> (List<Event>, Stage) {
   claim if @archive.columns.size <= 12 { is_on_schedule(result.1, self) }
   claim @subscribers == old @subscribers + result.0.sum(worth)
   claim every event in result.0 { is_founded(event, @archive, old @town) }
+  claim @post.sent == (old @post).sent + readers_letters(result.0)
 
   @subscribers += move.gain()
   if @subscribers < fewest_subscribers { return ([move], :over(:dropped)) }
@@ -551,6 +572,7 @@ fn reports(edit post: Post, archive: Archive, town: Town) -> List<Event> {
   proved require not was_outdated(archive, archive.columns.size - 1)
   claim every event in result { is_founded(event, archive, town) }
   claim is_mail(result, archive)
+  claim post.sent == (old post).sent + readers_letters(result)
 
   latest = archive.columns.size - 1
   answered = archive.columns[latest]

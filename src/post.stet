@@ -49,6 +49,18 @@ pub type Post {
   first_wording: Size,
   pub readonly sent: List<Letter> = [],  // What the readers who don't ask have sent in.
 }
+  claim every at, later in @sent {
+    every earlier in @sent[..at] {
+      if earlier.writer == later.writer { is_another_matter(earlier.scene, later.scene) }
+    }
+  }
+
+// The claim above holds `repeats` to this, so keep the two apart.
+spec fn is_another_matter(a: Scene, b: Scene) -> Bool {
+  a != b
+    and not (a.parent == :mother_in_law and b.parent == :mother_in_law)
+    and not (a.parent == :father_in_law and b.parent == :father_in_law)
+}
 
 pub fn Post.new(take rng: random.Rng) -> Post {
   claim every scene: Scene {
@@ -109,6 +121,14 @@ pub fn Post.reader(edit self, wanted: fn(Scene, Situation) -> Bool) -> Letter {
 // Sends in the letter that `reader` has just returned. If its writer would repeat themselves, the
 // next in turn who wouldn't signs it instead.
 pub fn Post.send(edit self, take letter: Letter) -> Letter {
+  claim @sent == old @sent + [result]
+
+  // Only the name can change, and only if its owner has written on that matter.
+  claim result == Letter { ..old letter, writer: result.writer }
+  claim (result.writer == (old letter).writer) == every earlier in old @sent {
+    if earlier.writer == (old letter).writer { is_another_matter(earlier.scene, result.scene) }
+  }
+
   for _ in 0..@readers.cards.size {
     if not @sent.any(earlier => repeats(earlier, letter)) {
       @sent.push(letter)
