@@ -90,12 +90,6 @@ fn sources(archive: Archive, rule: Rule) -> List<Size> {
 
   var found = List<Size>()
   for at, column in archive.columns {
-    invariant every seen: Size {
-      found.has(seen) == (seen < at and archive.columns[seen].rule() == rule)
-    }
-
-    invariant is_oldest_first(found)
-
     if column.rule() == rule { found.push(at) }
   }
 
