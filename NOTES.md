@@ -100,11 +100,11 @@ None.
   cost, and gets the usual menu. Once they're settled, the difference still goes for those behind
   them, unless they took a new `all`, which replaces it.
 - A paragraph before that speech says why they ask, and that the difference "still goes for anyone
-  behind", even if nobody is. `look` repeats it with the speech. It doesn't come with the menu alone.
+  behind", even if nobody is. `look` repeats it with the speech, but a repeated menu doesn't.
 - The editor looks after each of these replies. Below 200 the rest go unheard, and no mail comes.
 
 ### Corrections
-These outrank rules 9 and 12.
+These outrank rules 9 and 12, and so does the paragraph that says why someone asks in full.
 - "Restored by No. 5, No. 6." ends an article's last "Taken back" note, even if other notes follow.
   It names the columns that are neither withdrawn nor outdated, oldest first.
 - The stop press's example is the oldest column that isn't withdrawn, even if that plea would fail.

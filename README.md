@@ -32,7 +32,11 @@ Answer a complaint with `1` to `6`, `w` to withdraw or `s` for silence. `code`, 
 
 When several people complain in one week, `all 3`, `all w` or `all s` says it once. If the first of
 them takes the reply, it goes for the rest, at the usual cost each. Anyone whose clipping doesn't
-differ in that detail still asks in full, and needs a reply of their own.
+differ in that detail still asks in full, and needs a reply of their own. You're told why, and the
+difference still goes for those behind.
+
+A withdrawn rule comes back into force if you state it again, and the code then says "Restored by"
+those columns.
 
 After the change, `times 3` says that times have changed since No. 3, while a letter waits. At a
 complaint, `t` says it of the column that's quoted.
@@ -57,6 +61,9 @@ Columns and complaints:
 - A difference is accepted if the two cases differ in the detail that you named, and never
   otherwise. After a false one the same person asks again, unless its cost ends the season.
 - No exception takes a column's advice away from the case that it was written for.
+- The code counts a rule as restored just when it has been taken back and some column that states it
+  is neither withdrawn nor outdated. It finds just those columns, oldest first, and they all came
+  after the withdrawal. That the last "Taken back" note then names them is only tested.
 
 Saying it once:
 
@@ -78,7 +85,10 @@ Letters and the mail:
   time. A bad result is blamed on a detail that's true of the case, that the town cares about, and
   that points toward better advice.
 - No request for advice repeats a story or a case that you've answered. Readers who don't ask can
-  repeat either.
+  share either with somebody else.
+- None of those readers sends in the same story twice in a season, or two about a mother-in-law, or
+  two about a father-in-law. Which stories are about those, and that nobody who asks for advice
+  writes in again with another, are only tested.
 - Every second request is a case for which your columns, when it arrives, give wrong advice or none,
   unless no unused story has such a case.
 
@@ -89,6 +99,8 @@ When times change:
   never does.
 - After the change, you can plead that times have changed for any column from before it that's
   neither withdrawn nor outdated. At a complaint, you can plead only for the one that's quoted.
+- When the change comes, there's a column that you can plead for, and the game finds the oldest.
+  That the stop press prints its number is only tested.
 - The plea is accepted exactly when the column was right for its own letter before the change, and
   is wrong for it now. That outdates that column alone, and settles any complaint that quotes it.
   Nobody follows or quotes it again.
@@ -105,6 +117,7 @@ Subscribers:
 
 - A town cares about three different details, and a letter's story is about its kind of trouble.
 - There's a story and a new situation left for each week.
+- There's a reader who can sign each letter without repeating themselves.
 
 ## What's only tested
 
@@ -120,9 +133,12 @@ Subscribers:
   seasons that were recorded then are replayed, and six that see the change are compared with
   `--change 0` up to the change.
 - That a season without `all` plays as it did before there was one. Five more recorded seasons, with
-  queues of complainers, are replayed.
+  queues of complainers, are replayed. Both sets allow for the corrections in NOTES.md.
+- That readers and complainers take turns, and that the next in turn signs for a reader who's passed
+  over.
 - That a reply is repeated just when `all` was typed and taken, even after someone it didn't fit,
-  and that the complainers keep their names and the mail follows. The audit covers `all` too.
+  and that the complainers keep their names and the mail follows. The audit covers `all` too, and
+  checks that you're told why whenever a difference doesn't fit someone.
 - That two readers write in each week, whenever every kind of trouble has some column to follow.
 - That advice still awaits its reason after a plea.
 - Reading commands and options, and that good judgment beats guessing.
