@@ -9,83 +9,46 @@ None.
 2. When I depart from a column that still stands, somebody asks why, and my reply settles it.
 3. My distinction is accepted if the two cases really differ in that way, and never otherwise.
 4. Readers follow only advice that I've already published, and they follow the closest column.
-5. What I printed never changes, and every explanation that I gave is in the code of manners.
+5. What I printed never changes, even once it's withdrawn or outdated, and every explanation that I
+   gave is in the code of manners.
 6. A letter says what its situation is, so I'm never judged on a detail that I wasn't told, and it
    doesn't contradict itself.
 7. "Times have changed" is accepted exactly when that column was right for its own letter before the
    change, and is wrong for it now.
-8. Nobody follows an outdated column or accuses me over it, and what it said never changes.
-9. Until the town changes its mind, and all season with `--change 0`, it plays exactly as it did
-   before towns could change, apart from help, the closing line, replies given with `all` and the
-   corrections below.
+8. Nobody follows a column that's withdrawn or outdated, or accuses me over it.
+9. Until its change, a town plays as it does with `--change 0`.
 10. A reply given with `all` never answers a complaint in a later week.
 11. I pay once for each withdrawal or silence that goes into the code, and for no other.
-12. A season in which I never type `all` plays exactly as it did before there was an `all`, apart
-    from help and the corrections below.
-13. An article says "Restored by" just when it has been taken back and some column of it still
-    stands, and it names just those columns.
-14. The stop press only suggests a plea that I'm allowed to make.
-15. In a season, no reader sends in the same story twice, or two about a mother-in-law, or two about
-    a father-in-law.
+12. An article says "Restored by No. 5, No. 6." just when it has been taken back and some column of
+    it is neither withdrawn nor outdated. It names just those columns, oldest first, at the end of
+    its last "Taken back" note, even if other notes follow.
+13. The stop press only suggests a plea that I'm allowed to make. Its example is the oldest column
+    that isn't withdrawn, even if that plea would fail.
+14. In a season, no reader sends in the same story twice, or two about a mother-in-law, or two about
+    a father-in-law. A reader who would is passed over: the next in turn who wouldn't signs that same
+    letter, and the turns go on from there. Different people may share a story.
 
 ## Other rules
-- A column scores one point for each detail that it shares with a reader, or four for its stated
-  reason. The reader follows the highest, and the newest in a tie, but nothing below four points.
-- Readers pass over a column that's withdrawn or outdated, or that has an exception covering them.
-- Each week the writer and two readers report, after that week's complaints are settled. A reader
-  who finds nothing to follow doesn't write.
-- A reader whose story has been in the paper has details that make that column the closest, unless
-  it's withdrawn or outdated.
-- A precedent reaches across kinds of trouble: a reason given about a ladder can be quoted about an
-  in-law. The kind of trouble is one of the details, so "that was a ladder" is a true distinction.
-- A withdrawn column can't be quoted. An exception excuses any advice in the cases that it covers,
-  even against a column printed after the exception.
-- Complaints come one at a time, beginning with the old case that's most like the new one, and with
-  the oldest in a tie.
-- A reply is about a rule, which is a reason with its advice. A withdrawal takes back every earlier
-  column that states it. An exception limits every column that states it, even a later one, unless
-  that column's own case has the excepted fact.
-- An exception stays in force even if the column that prompted it is withdrawn.
-- After a false distinction, the same person asks again. After silence, both columns stand, and the
-  old one can be quoted in another week. The code names both, and a later reply doesn't erase that.
+
+### Letters, and the right advice
+- No request for advice repeats an earlier one's story or situation. Every second one is a case that
+  the columns so far get wrong or don't reach when it's chosen, unless no story that's left has one.
 - The town's chief detail counts two and its other two count one each, when they point toward
   firmness. A total of 0 or 1 calls for letting it go, 2 for a quiet word, and more for a foot down.
   No town cares which kind of trouble it is.
-- No letter repeats an earlier one's story or situation. Every second letter is one that the columns
-  so far get wrong or don't reach when it's chosen, unless no story that's left has such a case.
-- The paper starts with 300 subscribers. The right advice wins 10, advice that's one step off loses
-  5, and the opposite advice loses 15. A false distinction or a withdrawal loses 5, and silence 10.
-  An accepted plea wins 5, and a refused one loses 10. Below 200, the column is dropped, even with a
-  letter unanswered. The editor looks after each reply or plea, and after the whole of a week's
-  mail, so a good letter can make up for a bad one, but not for a reply.
-- A full season's send-off gets better at 300, 420 and 520 subscribers.
-- The end of the input resigns, like `quit`. That prints the code and how many troubles the columns
-  get right, but not what the town cares about, or used to.
 
-### The town changes its mind
-- The change comes once, after week 6's mail and before week 7's letter is chosen, and is announced
-  once. A season that has ended by then never sees it.
-- `--change W` puts it before week W, from 2 to 12, and `--change 0` means never. Any other value is
-  refused with exit 2. If the option was given, the closing line repeats it.
-- Of the two details that the town ignored, other than the kind of trouble, one becomes its chief:
-  the earlier in the menu if the town's number is even, and the later if it's odd. Then come the old
-  chief and the old second. The old third stops counting.
-- From then on the new mind judges all mail, whichever column was followed, decides which letters
-  are hard, and gives the last page's count. Mrs. Abbott tells both minds. Exceptions and
-  withdrawals stay in force.
-- After the change, the player can plead that times have changed for a column that was printed
-  before it and is neither withdrawn nor outdated. Any other plea gets the typesetter's refusal, at
-  no cost.
-- While a letter waits, the plea is `times 3`, and Mr. Grimsby answers. The letter, and any advice
-  that awaits its reason, stay as they were.
-- At a complaint, only the quoted column can be pleaded for, by `t` or by `times` with its number,
-  and the complainer answers. The menu offers `t` only when it can be used.
-- An accepted plea settles the complaint, and outdates that column alone. Others that state its rule
-  still stand, and may be quoted next. After a refused plea, nothing goes into the code, and the
-  same question is asked again.
-- For readers, accusers and the code, an outdated column counts as withdrawn, but it's marked
-  "outdated". Its article gains a note, and notes are in the order that they were made. If a later
-  withdrawal takes back its rule, it's marked "withdrawn" instead, and the note stays.
+### Complaints
+- Complaints come one at a time, beginning with the old case that's most like the new one, and with
+  the oldest in a tie.
+- A precedent reaches across kinds of trouble: a reason given about a ladder can be quoted about an
+  in-law. The kind of trouble is one of the details, so "that was a ladder" is a true distinction.
+- A reply is about a rule, which is a reason with its advice. A withdrawal takes back every earlier
+  column that states it. An exception limits every column that states it, even a later one, unless
+  that column's own case has the excepted fact.
+- In the cases that an exception covers, readers pass over those columns, and any advice is excused.
+  It stays in force even if the column that prompted it is withdrawn.
+- After a false distinction, the same person asks again. After silence, both columns stand, and the
+  old one can be quoted in another week. The code names both, and a later reply doesn't erase that.
 
 ### Saying it once
 - At a complaint, `all` can come before `1` to `6`, `w`, `withdraw`, `s` or `silence`. Anything else
@@ -101,15 +64,53 @@ None.
   them, unless they took a new `all`, which replaces it.
 - A paragraph before that speech says why they ask, and that the difference "still goes for anyone
   behind", even if nobody is. `look` repeats it with the speech, but a repeated menu doesn't.
-- The editor looks after each of these replies. Below 200 the rest go unheard, and no mail comes.
 
-### Corrections
-These outrank rules 9 and 12, and so does the paragraph that says why someone asks in full.
-- "Restored by No. 5, No. 6." ends an article's last "Taken back" note, even if other notes follow.
-  It names the columns that are neither withdrawn nor outdated, oldest first.
-- The stop press's example is the oldest column that isn't withdrawn, even if that plea would fail.
-- Readers and complainers take turns from one list of names. A reader who would break rule 15 is
-  passed over: the next in turn who wouldn't signs that same letter, and the turns go on from there.
-  Different people may share a story.
-- A reader who finds nothing to follow still uses up a turn. They've sent nothing in, so they aren't
-  passed over, and can tell that story later.
+### The mail
+- Each week the writer and two readers report, after that week's complaints are settled.
+- A column scores one point for each detail that it shares with a reader, or four for its stated
+  reason. The reader follows the highest, and the newest in a tie, but nothing below four points.
+- A reader whose story has been in the paper has details that make that column the closest, unless
+  it's withdrawn or outdated.
+
+### Taking turns
+- Readers and complainers take turns from one list of names.
+- A reader who finds nothing to follow doesn't write, but still uses up a turn. They've sent nothing
+  in, so they aren't passed over, and can tell that story later.
+- Each false distinction uses up a turn too, so the next name on the list is skipped. A refused plea
+  doesn't.
+
+### The town changes its mind
+- The change comes once, after the mail and before the chosen week's letter is picked, and is
+  announced once. A season that has ended by then never sees it.
+- A `--change` that's out of range is refused with exit 2. If the option was given, the closing line
+  repeats it.
+- Of the two details that the town ignored, other than the kind of trouble, one becomes its chief:
+  the earlier in the menu if the town's number is even, and the later if it's odd. Then come the old
+  chief and the old second. The old third stops counting.
+- From then on the new mind judges all mail, whichever column was followed, decides which letters
+  are hard, and gives the last page's count. Mrs. Abbott tells both minds. Exceptions and
+  withdrawals stay in force.
+- After the change, the player can plead that times have changed for a column that was printed
+  before it and is neither withdrawn nor outdated. Any other plea gets the typesetter's refusal, at
+  no cost.
+- While a letter waits, Mr. Grimsby answers the plea. The letter, and any advice that awaits its
+  reason, stay as they were.
+- At a complaint, only the quoted column can be pleaded for, by `t` or by `times` with its number,
+  and the complainer answers. The menu offers `t` only when it can be used.
+- An accepted plea settles the complaint, and outdates that column alone. Others that state its rule
+  still stand, and may be quoted next. After a refused plea, nothing goes into the code, and the
+  same question is asked again.
+- In the code, an outdated column counts as withdrawn, but it's marked "outdated". Its article gains
+  a note, and notes are in the order that they were made. If a later withdrawal takes back its rule,
+  it's marked "withdrawn" instead, and the note stays.
+
+### Subscribers, and the last page
+- The paper starts with 300 subscribers. The right advice wins 10, advice that's one step off loses
+  5, and the opposite advice loses 15. A false distinction or a withdrawal loses 5, and silence 10.
+  An accepted plea wins 5, and a refused one loses 10.
+- The editor looks after each plea or reply, repeated or not, and after the whole of a week's mail,
+  so a good letter can make up for a bad one, but not for a reply. Below 200 the column is dropped
+  at once, even with a letter unanswered: any other complainers go unheard, and no more mail comes.
+- A full season's send-off gets better at 300, 420 and 520 subscribers.
+- The end of the input resigns, like `quit`. That prints the code and how many troubles the columns
+  get right, but not what the town cares about, or used to.

@@ -133,7 +133,7 @@ Subscribers:
   seasons that were recorded then are replayed, and six that see the change are compared with
   `--change 0` up to the change.
 - That a season without `all` plays as it did before there was one. Five more recorded seasons, with
-  queues of complainers, are replayed. Both sets allow for the corrections in NOTES.md.
+  queues of complainers, are replayed.
 - That readers and complainers take turns, and that the next in turn signs for a reader who's passed
   over.
 - That a reply is repeated just when `all` was typed and taken, even after someone it didn't fit,

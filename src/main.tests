@@ -34,7 +34,7 @@ test "a town that wasn't asked for is a new one, and its number plays it again" 
 
 // A town, some lines that are typed there over and over, and the start of the SHA-256 of all that
 // was printed before the closing line. These were recorded before towns could change their minds.
-// A digest may only be replaced for one of the corrections in NOTES.md, after reading the diff.
+// Only replace a digest when the season is meant to change, and after reading the diff.
 const recorded_seasons: List<(Int, Text, Text)> = [
   (3, "b2 w w w a3 w w w", "9c834ac9189df6a3"),
   (4, "a2 6 5 4 w b4 3 2 w", "e377ad9556472cb0"),
@@ -57,7 +57,7 @@ test "a town that never changes its mind plays exactly as it was recorded" with 
 }
 
 // These were recorded before there was an `all`, closing line included. Each sees the change, and
-// has weeks with several complainers. They too allow for the corrections, and for nothing else.
+// has weeks with several complainers.
 const seasons_with_queues: List<(Text, Text, Text)> = [
   ("--town 26 --change 2", "b6 1 5 s c6 3 2 1 w", "0134553bdff61ee6"),
   ("--town 18 --change 7", "b4 2 3 s a5 t 2 3 w", "ddb5d5243980a363"),
