@@ -33,6 +33,14 @@ test "a town that wasn't asked for is a new one, and its number plays it again" 
   })
 }
 
+test "a town that isn't a number is refused" with scenarios {
+  with_tool(() => {
+    refused = run_command("--town x")
+    expect refused.exit_code == 2 and refused.stdout.is_empty()
+    expect refused.stderr.contains("--town")
+  })
+}
+
 test "the change can be put before any week from 2 to 12, and the closing line repeats it"
     with scenarios {
   week = each(0, 2, 7, 12)
@@ -92,6 +100,35 @@ test "a season is the same each time that these lines are typed over and over" w
   )
 
   check_season(options, "{lines} ".replace(" ", "\n").repeat(12), digest)
+}
+
+// Typed lines
+
+test "help, the code, the columns and a look are there before anything is printed" with scenarios {
+  excerpt = """
+    The page is blank. People are behaving however they like.
+
+    What do you advise Mrs. Abbott?
+      a  Let it go
+      b  Have a quiet word
+      c  Put your foot down
+
+    You haven't printed anything yet.
+    """
+
+  typed = "help\ncode\ncolumns\nread 1\n\nquit\n"
+  check_season("--town 7", typed, "6cf3f7d8b8f8eba1", excerpt)
+}
+
+test "case, spaces and line endings don't matter, and read takes just one number" with scenarios {
+  excerpt = """
+    You haven't printed a No. 3.
+
+    What is the difference? "In Mrs. Lum's case..."
+    """
+
+  typed = "A\r\n C 1 \r\na1\r\nRead 1\r\nread 3\r\nread 1 2\r\nSilence\r\nread2"
+  check_season("--town 7 --change 0", typed, "9bc51c95f05b167a", excerpt)
 }
 
 // The town changes its mind
@@ -366,6 +403,21 @@ test "only the last withdrawal is followed by the columns that restored the rule
   check_season("--town 17 --change 0", typed, "e194796224ffc02c", excerpt)
 }
 
+test "each of two opposite exceptions points to the column that it doesn't limit" with scenarios {
+  excerpt = """
+    Article 2. Where nobody else knows, let it go.
+        "What nobody knows has hardly happened."
+        So told to Captain Lovejoy (No. 2), Deacon Marsh (No. 4).
+        - Except where they are doing nicely: Mr. Fenn (No. 3) was told "have a
+          quiet word." But see No. 4.
+        - Except where they are having a hard time: Mrs. Purdy (No. 5) was told
+          "have a quiet word." But see No. 2.
+    """
+
+  typed = "b3\na6\nb3\n4\na6\nb3\n4\nquit\n"
+  check_season("--town 27", typed, "1b68cbc0123f0913", excerpt)
+}
+
 // Taking turns
 
 test "a reader who has already sent in a story is passed over" with scenarios {
@@ -396,4 +448,45 @@ test "complainers take their turns from whoever signed instead" with scenarios {
     """
 
   check_season("--town 0", "b5\n".repeat(10) + "a5\nw\nquit\n", "a67bed4de679d726", excerpt)
+}
+
+// The send-off for a full season
+
+test "with 520 subscribers, the code is bound in calfskin" with scenarios {
+  excerpt = """
+    The code is bound in calfskin, and witnesses at the county court are now sworn
+    on it.
+    """
+
+  typed = "c2\na6\n6\na6\nb6\n4\na6\nb4\n3\n4\n"
+    + "times 2\ntimes 4\ntimes 6\na2\nc2\n2\na2\nb6\n4\nb2\n1\nc2\n4\n"
+  check_season("--town 10", typed, "c7f27d6e14f7b3f5", excerpt)
+}
+
+test "with 420, it's printed on a tea towel" with scenarios {
+  excerpt = """
+    The code is printed on a tea towel, and hangs in every kitchen in town.
+    """
+
+  typed = "b6\nc5\n4\nc5\nb3\nb5\n2\na4\n1\na6\nb2\nb4\n3\nb4\nc3\n4\n2\n5\n1\nb3\n1\n"
+  check_season("--town 92", typed, "bdfef40fadb3243a", excerpt)
+}
+
+test "with 300, it's pinned up at the feed store" with scenarios {
+  excerpt = """
+    The code is pinned up at the feed store, where it is consulted and
+    occasionally obeyed.
+    """
+
+  typed = "b5\na6\nb3\nb5\nb6\nb3\n5\na3\nc2\n1\n2\nb6\n4\nb3\nb3\n2\nb3\n"
+  check_season("--town 11", typed, "a34df6fd53725caf", excerpt)
+}
+
+test "with 295, it's printed on soft paper" with scenarios {
+  excerpt = """
+    The code is printed on soft paper, and the town finds a use for it.
+    """
+
+  typed = "c5\nb4\na2\nb2\nb5\n3\n5\nb5\nb4\nb6\n4\nb3\nb3\n4\nb5\na3\n6\n"
+  check_season("--town 125", typed, "40318966454a7332", excerpt)
 }
