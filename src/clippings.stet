@@ -1,9 +1,9 @@
 // How letters, columns and the arguments about them look in print.
 import ./archive { Archive, Column, Reply }
 import ./command { detail_key }
-import ./game { Complaint }
 import ./letter { Letter }
 import ./maxims { maxim }
+import ./news { Complaint }
 import ./page { capitalized, indented, paragraph, spaced }
 import ./situation { Detail, Situation }
 

@@ -4,9 +4,8 @@ import ./clippings
 import ./code { code_of_manners }
 import ./command { Command, advice_key, detail_key }
 import ./farewell { farewell }
-import ./game {
-  Answer, ChangeWeek, Event, Game, fewest_subscribers, season_weeks, usual_change_week,
-}
+import ./game { Answer, ChangeWeek, Game, fewest_subscribers, season_weeks, usual_change_week }
+import ./news { Event }
 import ./page { capitalized, heading, paragraph, spaced }
 import ./results { result_letter }
 import ./situation { Detail, Situation }

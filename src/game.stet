@@ -7,11 +7,12 @@ import ./archive {
   was_taken_back,
 }
 import ./letter { Letter }
+import ./news { Complaint, Event, Report, worth }
 import ./post { Post, can_tell }
 import ./readers { closest }
 import ./scenes { Scene, all_scenes }
 import ./situation { Detail, Situation, all_situations, differ }
-import ./town { Outcome, Town }
+import ./town { Town }
 
 pub const season_weeks = 12
 pub const first_subscribers = 300
@@ -23,59 +24,10 @@ const editor = "Mr. Grimsby"
 pub type ChangeWeek = Int where it == 0 or 2 <= it <= season_weeks, "must be from 2 to 12, or 0"
 pub const usual_change_week: ChangeWeek = 7
 
-// The editor stands in as the writer when he hears a plea that nobody has asked for.
-pub data Complaint { writer: Text, cited: Size }
-
 pub type Ending = finished | dropped
 pub type Stage = advising(Letter) | defending(Complaint) | over(Ending)
 
 pub type Answer = distinguish(Detail) | withdraw | keep_silent
-
-// How it went for someone who followed the column at `followed`.
-pub data Report { letter: Letter, did_ask: Bool, followed: Size, outcome: Outcome }
-
-pub type Event =
-  | printed(Size)
-  | replied(Complaint, Reply)
-  | rejected(Complaint, Detail)
-  | rebuffed(Complaint)  // A plea that times have changed was refused.
-  | reported(Report)
-  | mind_changed
-
-// How many subscribers an event wins or loses.
-pub fn Event.gain(self) -> Int {
-  claim result == worth(self)
-
-  match self {
-    :printed(_) | :mind_changed => 0
-    :replied(_, reply) => match reply.defense {
-      :distinction(_) => 0
-      :withdrawal => -5
-      :silence => -10
-      :changed_times => 5
-    }
-    :rejected(_, _) => -5
-    :rebuffed(_) => -10
-    :reported(report) => match report.outcome {
-      :well => 10
-      :badly(_) => -5
-      :terribly(_) => -15
-    }
-  }
-}
-
-// The costs as NOTES.md gives them. The claims hold `gain` to these, so keep the two apart.
-spec fn worth(event: Event) -> Int {
-  match event {
-    :reported(Report { outcome: :well, .. }) => 10
-    :replied(_, Reply { defense: :changed_times, .. }) => 5
-    :printed(_) | :mind_changed | :replied(_, Reply { defense: :distinction(_), .. }) => 0
-    :reported(Report { outcome: :badly(_), .. }) => -5
-    :rejected(_, _) | :replied(_, Reply { defense: :withdrawal, .. }) => -5
-    :rebuffed(_) | :replied(_, Reply { defense: :silence, .. }) => -10
-    :reported(Report { outcome: :terribly(_), .. }) => -15
-  }
-}
 
 pub type Paper {
   pub readonly town: Town,

@@ -1,8 +1,8 @@
 // The letters that say how a piece of advice turned out.
 import ./archive { Advice, Archive, Column }
 import ./clippings { number, tags }
-import ./game { Report }
 import ./letter { Letter }
+import ./news { Report }
 import ./page { indented, paragraph }
 import ./situation { Fact }
 import ./town { Outcome }
