@@ -7,6 +7,7 @@ import ./archive {
   was_taken_back,
 }
 import ./letter { Letter }
+import ./mail { is_founded, is_mail, readers_letters, reports }
 import ./news { Complaint, Event, Report, worth }
 import ./post { Post, can_tell }
 import ./readers { closest }
@@ -17,7 +18,6 @@ import ./town { Town }
 pub const season_weeks = 12
 pub const first_subscribers = 300
 pub const fewest_subscribers = 200  // Below this, the editor drops the column.
-const readers_per_week = 2
 const editor = "Mr. Grimsby"
 
 // The town changes its mind just before this week's letter is chosen. It never does if this is 0.
@@ -131,31 +131,6 @@ spec fn is_hard(case: Situation, archive: Archive, town: Town) -> Bool {
     }
 }
 
-// A report is about a column that's in print and not outdated: the writer's own answer, or else the
-// closest one. It says what that column's advice comes to in their own case.
-spec fn is_founded(event: Event, archive: Archive, town: Town) -> Bool {
-  if event is :reported(report) {
-    report.followed < archive.columns.size
-      and not was_outdated(archive, report.followed)
-      and report.outcome
-        == town.outcome(report.letter.situation, archive.columns[report.followed].advice)
-      and if report.did_ask {
-        archive.columns[report.followed].letter == report.letter
-      } else {
-        closest(archive, report.letter.situation) == report.followed
-      }
-  }
-}
-
-// The week's writer reports, and then at most two readers who didn't ask.
-spec fn is_mail(events: [Event], archive: Archive) -> Bool {
-  1 <= events.size <= 3 and every at, event in events {
-    event is :reported(report)
-      and report.did_ask == (at == 0)
-      and if at == 0 { report.followed == archive.columns.size - 1 }
-  }
-}
-
 // A move is followed by the mail once the week's complaints are settled, and never before. Only
 // news of the change can come after that.
 spec fn has_mail_when_due(events: [Event], stage: Stage, archive: Archive) -> Bool {
@@ -214,14 +189,6 @@ spec fn is_ruling(
 
 spec fn replies_in(events: [Event]) -> [Reply] {
   events.filter_map(event => if event is :replied(_, reply) { reply } else { none })
-}
-
-// The letters from readers who didn't ask. The post has to remember them all, or its claim that
-// nobody repeats themselves would say nothing about the mail.
-spec fn readers_letters(events: [Event]) -> [Letter] {
-  events.filter_map(event => {
-    if event is :reported(report) and not report.did_ask { report.letter } else { none }
-  })
 }
 
 // Nobody turns a repeated answer down. Each reply is that answer, in defense of the latest column.
@@ -518,38 +485,6 @@ fn Paper.go_on(edit self, move: Event) -> (List<Event>, Stage) {
   }
 
   (events, :advising(@next_letter()))
-}
-
-fn reports(edit post: Post, archive: Archive, town: Town) -> List<Event> {
-  proved require not was_outdated(archive, archive.columns.size - 1)
-  claim every event in result { is_founded(event, archive, town) }
-  claim is_mail(result, archive)
-  claim post.sent == (old post).sent + readers_letters(result)
-
-  latest = archive.columns.size - 1
-  answered = archive.columns[latest]
-  var events: List<Event> = [follow(answered.letter, true, latest, archive, town)]
-  for _ in 0..readers_per_week {
-    letter = post.reader((scene, situation) => is_likely_reader(scene, situation, archive))
-    if closest(archive, letter.situation) is some(at) {
-      events.push(follow(post.send(letter), false, at, archive, town))
-    }
-  }
-
-  events
-}
-
-// A reader needs a column to follow. If their story has been in the paper, it would look perverse
-// to follow any other, so their details have to make that one the closest.
-fn is_likely_reader(scene: Scene, situation: Situation, archive: Archive) -> Bool {
-  at = closest(archive, situation) else return false
-  same_story = archive.columns.find_where(column => column.letter.scene == scene) else return true
-  at == same_story or archive.is_retired(same_story)
-}
-
-fn follow(letter: Letter, did_ask: Bool, followed: Size, archive: Archive, town: Town) -> Event {
-  outcome = town.outcome(letter.situation, archive.columns[followed].advice)
-  :reported(Report { letter, did_ask, followed, outcome })
 }
 
 // Whether someone in this situation who looks through the old columns finds the right advice.

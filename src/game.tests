@@ -1,5 +1,4 @@
 import ./command
-import ./samples { archive_of, column }
 import ./scenes { all_scenes }
 import ./situation { all_situations }
 import ./town { leaning }
@@ -202,13 +201,6 @@ test "a reader whose story has been in the paper follows that column" (seed: u64
       expect same is none or same == report.followed
     }
   }
-}
-
-test "once that column is outdated, a reader with its story can follow another" {
-  (ladder, turns) = (Situation { trouble: :borrowing }, Situation { trouble: :turns })
-  var archive = archive_of([column(ladder, :let_go, :habit), column(turns, :let_go, :habit)])
-  archive.outdate(0)
-  expect is_likely_reader(archive.columns[0].letter.scene, ladder, archive)
 }
 
 // Checks each week's letter against the columns that came before it.
