@@ -1,8 +1,9 @@
 // The last page: the code of manners, how well it serves the town, and what the town really
 // thought.
 import ./code { code_of_manners }
-import ./game { Ending, Paper, is_well_served }
+import ./game { Ending, Paper }
 import ./page { heading, paragraph, spaced }
+import ./requests { is_well_served }
 import ./situation { Detail, all_situations }
 import ./town { Town }
 

@@ -9,10 +9,10 @@ import ./archive {
 import ./letter { Letter }
 import ./mail { is_founded, is_mail, readers_letters, reports }
 import ./news { Complaint, Event, Report, worth }
-import ./post { Post, can_tell }
-import ./readers { closest }
+import ./post { Post }
+import ./requests { is_fit_to_send, is_new, next_letter }
 import ./scenes { Scene, all_scenes }
-import ./situation { Detail, Situation, all_situations, differ }
+import ./situation { Detail, differ }
 import ./town { Town }
 
 pub const season_weeks = 12
@@ -51,7 +51,9 @@ pub type Game { pub readonly paper: Paper, pub readonly stage: Stage }
   }
   // A letter is judged when it comes, since a plea while it waits can make a hard case easy.
   claim every method {
-    if @stage is :advising(letter) and @stage != old @stage { is_fit_to_send(letter, @paper) }
+    if @stage is :advising(letter) and @stage != old @stage {
+      is_fit_to_send(letter, @paper.post, @paper.archive, @paper.town)
+    }
   }
   // No move loses anything that was printed, or changes the town's mind a second time.
   claim every method { only_adds((old @paper).archive, @paper.archive) }
@@ -98,16 +100,6 @@ spec fn is_same_town(was: Paper, now: Paper) -> Bool {
     and now.change_week == was.change_week
 }
 
-// A letter is a new case. Every second one is a hard case, unless no story that's left has one.
-spec fn is_fit_to_send(letter: Letter, paper: Paper) -> Bool {
-  is_new(letter.situation, paper.archive)
-    and if paper.archive.columns.size % 2 == 1 {
-      is_hard(letter.situation, paper.archive, paper.town) or every case: Situation {
-        not (is_hard(case, paper.archive, paper.town) and can_tell(paper.post, case))
-      }
-    }
-}
-
 // Each story has been answered once, or is this week's, or is still to come. Only a season that's
 // dropped after the change can leave a letter unanswered.
 spec fn tells_each_story_once(stage: Stage, paper: Paper) -> Bool {
@@ -117,18 +109,6 @@ spec fn tells_each_story_once(stage: Stage, paper: Paper) -> Bool {
     lost = all_scenes.count_of(scene) - answered - asked - paper.post.untold.count_of(scene)
     lost == 0 or (lost == 1 and stage == :over(:dropped) and paper.former_town is not none)
   }
-}
-
-spec fn is_new(case: Situation, archive: Archive) -> Bool {
-  every column in archive.columns { column.letter.situation != case }
-}
-
-// The claims hold `hard_cases` and `is_well_served` to this, so it mustn't call them.
-spec fn is_hard(case: Situation, archive: Archive, town: Town) -> Bool {
-  is_new(case, archive)
-    and if closest(archive, case) is some(at) {
-      town.outcome(case, archive.columns[at].advice) is not :well
-    }
 }
 
 // A move is followed by the mail once the week's complaints are settled, and never before. Only
@@ -459,7 +439,7 @@ fn Paper.go_on(edit self, move: Event) -> (List<Event>, Stage) {
   claim @archive == old @archive and is_same_town(old self, self)
   claim result.0.first() == move
   claim is_fitting(result.1, @archive)
-  claim if result.1 is :advising(letter) { is_fit_to_send(letter, self) }
+  claim if result.1 is :advising(letter) { is_fit_to_send(letter, @post, @archive, @town) }
   claim has_mail_when_due(result.0, result.1, @archive)
   claim if old @subscribers + worth(move) < 200 { result.0.size == 1 }
   claim if @archive.columns.size <= 12 { is_on_schedule(result.1, self) }
@@ -484,33 +464,5 @@ fn Paper.go_on(edit self, move: Event) -> (List<Event>, Stage) {
     events.push(:mind_changed)
   }
 
-  (events, :advising(@next_letter()))
-}
-
-// Whether someone in this situation who looks through the old columns finds the right advice.
-pub fn is_well_served(situation: Situation, archive: Archive, town: Town) -> Bool {
-  closest(archive, situation) is some(at)
-    and archive.columns[at].advice == town.best_advice(situation)
-}
-
-fn unanswered(archive: Archive) -> List<Situation> {
-  all_situations().filter(case => not archive.columns.any(it => it.letter.situation == case))
-}
-
-// The new cases that the columns so far get wrong, or don't reach.
-fn hard_cases(archive: Archive, town: Town) -> List<Situation> {
-  claim every case: Situation { result.has(case) == is_hard(case, archive, town) }
-
-  unanswered(archive).filter(case => not is_well_served(case, archive, town))
-}
-
-// Every letter is a new case, and every other one is a hard case if there's a story left for one.
-fn Paper.next_letter(edit self) -> Letter {
-  claim is_fit_to_send(result, self)
-
-  if @archive.columns.size % 2 == 1 and @post.request(hard_cases(@archive, @town)) is some(letter) {
-    return letter
-  }
-
-  @post.request(unanswered(@archive)) else panic("a season is too short to use up the stories")
+  (events, :advising(next_letter(edit @post, @archive, @town)))
 }

@@ -1,6 +1,7 @@
 import ./command
+import ./readers { closest }
 import ./scenes { all_scenes }
-import ./situation { all_situations }
+import ./situation { Situation, all_situations }
 import ./town { leaning }
 
 // How a made-up player chooses advice.
