@@ -175,6 +175,30 @@ fn with_queue() -> Game {
   game
 }
 
+test "each false distinction uses up a turn, though the same person asks again" {
+  mistakes = each(0..3)
+  var game = with_queue()
+  names = Rota.new(game.paper.post).names
+  for _ in 0..mistakes {
+    expect game.answer(:distinguish(:gossip)) is [:rejected(complaint, _)]
+      and complaint.writer == "Mrs. Okafor"
+  }
+
+  _ = game.answer(:withdraw)
+  expect game.stage is :defending(next) and next.writer == names[mistakes]
+}
+
+test "a refused plea doesn't use up a turn" {
+  var game = Game.new(7, change_week: 2)
+  _ = game.advise(:foot_down, :trouble)
+  names = Rota.new(game.paper.post).names
+  expect game.plead(0) is [:rebuffed(_)]
+  _ = game.advise(:let_go, :trouble)
+  expect game.plead(0) is [:rebuffed(complaint)] and complaint.writer == names[0]
+  expect game.answer(:withdraw) is [_, _, :reported(reader), ..]
+    and reader.letter.writer == names[1]
+}
+
 test "repeating an answer is the same as giving it to each complainer" {
   answer: Answer = each(:distinguish(:promise), :withdraw, :keep_silent)
   var game = with_queue(), by_hand = with_queue()
