@@ -131,10 +131,14 @@ pub fn Game.answer(edit self, answer: Answer) -> List<Event> {
 
   :defending(complaint) = @stage else panic("there's no complaint to answer")
   event = settle(edit @paper.archive, complaint, answer)
-  (events, stage) = @paper.go_on(event)
+  if event is :rejected(_, _) {
+    // This uses up a turn, as NOTES.md says. Every later name in the season depends on it.
+    @paper.post.skip_turn()
+    return @ask_again(event)
+  }
 
-  // Whoever complained is still waiting for a real difference.
-  if not (event is :rejected(_, _) and stage is :defending(_)) { @stage = stage }
+  (events, stage) = @paper.go_on(event)
+  @stage = stage
   events
 }
 
@@ -259,16 +263,11 @@ pub fn Game.plead(edit self, at: Size) -> List<Event> {
   }
 
   event = @paper.hear_plea(complaint)
-  if @stage is :defending(_) and event is :replied(_, _) {
-    (events, stage) = @paper.go_on(event)
-    @stage = stage
-    return events
-  }
-
-  // The same letter, or the same complaint, is still waiting.
-  @paper.subscribers += event.gain()
-  if @paper.subscribers < fewest_subscribers { @stage = :over(:dropped) }
-  [event]
+  settles_complaint = @stage is :defending(_) and event is :replied(_, _)
+  if not settles_complaint { return @ask_again(event) }
+  (events, stage) = @paper.go_on(event)
+  @stage = stage
+  events
 }
 
 fn Paper.hear_plea(edit self, complaint: Complaint) -> Event {
@@ -301,7 +300,17 @@ fn settle(edit archive: Archive, complaint: Complaint, answer: Answer) -> Event 
   :replied(complaint, archive.replies[archive.replies.size - 1])
 }
 
-// Carries on from the player's move until they have another to make. Returns all that happened,
+// Follows a move that settles nothing. The same letter or complaint still waits, unless the cost
+// ends the season.
+fn Game.ask_again(edit self, move: Event) -> List<Event> {
+  proved require @stage is :defending(_)
+    or (@stage is :advising(_) and @paper.former_town is not none)
+
+  if @paper.charge(move.gain()) is :dropped { @stage = :over(:dropped) }
+  [move]
+}
+
+// Follows any other move, until the player has another to make. Returns all that happened,
 // beginning with the move, and where that leaves them.
 fn Paper.go_on(edit self, move: Event) -> (List<Event>, Stage) {
   require move is not :reported(_) | :mind_changed
@@ -318,16 +327,15 @@ fn Paper.go_on(edit self, move: Event) -> (List<Event>, Stage) {
   claim every event in result.0 { is_founded(event, @archive, old @town) }
   claim @post.sent == (old @post).sent + readers_letters(result.0)
 
-  @subscribers += move.gain()
-  if @subscribers < fewest_subscribers { return ([move], :over(:dropped)) }
+  if @charge(move.gain()) is :dropped { return ([move], :over(:dropped)) }
   if @archive.complaint() is some(cited) {
     return ([move], :defending(Complaint { writer: @post.stickler(), cited }))
   }
 
   var events = reports(edit @post, @archive, @town)
-  @subscribers += events.sum(event => event.gain())
+  gain = events.sum(event => event.gain())
   events.insert(0, move)
-  if @subscribers < fewest_subscribers { return (events, :over(:dropped)) }
+  if @charge(gain) is :dropped { return (events, :over(:dropped)) }
   if @archive.columns.size >= season_weeks { return (events, :over(:finished)) }
   if @archive.columns.size + 1 == @change_week {
     @former_town = @town
@@ -336,4 +344,12 @@ fn Paper.go_on(edit self, move: Event) -> (List<Event>, Stage) {
   }
 
   (events, :advising(next_letter(edit @post, @archive, @town)))
+}
+
+type Verdict = kept | dropped
+
+// Counts the subscribers that were won or lost, and returns what the editor makes of the total.
+fn Paper.charge(edit self, gain: Int) -> Verdict {
+  @subscribers += gain
+  if @subscribers < fewest_subscribers { :dropped } else { :kept }
 }

@@ -149,6 +149,9 @@ fn repeats(earlier: Letter, letter: Letter) -> Bool {
 // Returns the name of someone who reads the column closely.
 pub fn Post.stickler(edit self) -> Text { @readers.deal() }
 
+// Passes over whoever would have been the next to write in or to complain.
+pub fn Post.skip_turn(edit self) { _ = @readers.deal() }
+
 fn situations_for(scene: Scene, situations: [Situation]) -> List<Situation> {
   situations.filter(it => it.trouble == scene.trouble)
 }
