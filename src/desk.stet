@@ -131,15 +131,17 @@ fn Desk.choose(edit self, advice: Advice, reason: Detail?) -> Text {
 
   @draft = none
   @answer_for_all = none
+  asked = @pending()
   events = @game.advise(advice, detail)
-  @narrate(events)
+  @carry_on(asked, events)
 }
 
 fn Desk.answer(edit self, answer: Answer, is_for_all: Bool = false) -> Text {
   if @game.stage is not :defending(_) { return @puzzled() }
+  asked = @pending()
   events = @game.answer(answer)
   if is_for_all and events[0] is :replied(_, _) { @answer_for_all = answer }
-  @carry_on(events)
+  @carry_on(asked, events)
 }
 
 fn Desk.quoted(self) -> Int? {
@@ -149,47 +151,59 @@ fn Desk.quoted(self) -> Int? {
 fn Desk.plead(edit self, column: Int?) -> Text {
   at = column else return @puzzled()
   if not @game.can_plead(at) { return @puzzled() }
+  asked = @pending()
   events = @game.plead(at)
-  @carry_on(events)
+  @carry_on(asked, events)
 }
 
-// Gives any answer that's for all to those who come next, and tells the whole story.
-fn Desk.carry_on(edit self, take events: List<Event>) -> Text {
-  if @answer_for_all is some(answer) { events.append(@game.repeat(answer)) }
-  @narrate(events)
+// Says which letter or complaint is waiting, and is cheaper to keep than the whole stage.
+type Pending = letter(week: Size) | complaint(week: Size, cited: Size)
+
+fn Desk.pending(self) -> Pending? {
+  printed = @game.paper.archive.columns.size
+  match @game.stage {
+    :advising(_) => :letter(printed + 1)
+    :defending(complaint) => :complaint(printed, complaint.cited)
+    :over(_) => none
+  }
 }
 
-fn Desk.narrate(edit self, events: [Event]) -> Text {
-  archive = @game.paper.archive
+// Tells what came of a move, and gives any answer that's for all to those who come next. `asked` is
+// what was pending before the move.
+fn Desk.carry_on(edit self, asked: Pending?, events: [Event]) -> Text {
   var blocks = List<Text>()
-  for position, event in events {
-    // Only the first event is the move that was typed, so any later reply is a repeated one.
-    if position > 0 and event is :replied(complaint, _) {
-      blocks.push(paragraph(clippings.same_question(complaint)))
-    }
+  for event in events { blocks.push(@narrate(event)) }
 
-    if event is :reported(report) and report.did_ask { blocks.push("-- The mail --\n") }
-    story = match event {
-      :printed(at) => "The Bugle goes to press.\n" + clippings.clipping(archive, at)
-      :replied(complaint, reply) => paragraph(clippings.reception(archive, complaint, reply))
-      :rejected(complaint, detail) => paragraph(clippings.rejection(archive, complaint, detail))
-      :rebuffed(complaint) => paragraph(clippings.rebuff(complaint))
-      :reported(report) => result_letter(archive, report, @outcomes_shown)
-      :mind_changed => stop_press(@game)
-    }
+  if @answer_for_all is some(answer) {
+    for event in @game.repeat(answer) {
+      if event is :replied(complaint, _) {
+        blocks.push(paragraph(clippings.same_question(complaint)))
+      }
 
-    blocks.push(story + gain_line(event.gain()))
-    if event is :reported(report) { @outcomes_shown.push(report.outcome) }
+      blocks.push(@narrate(event))
+    }
   }
 
-  is_same_question = match events {
-    [:rejected(_, _)] | [:rebuffed(_)] => @is_open()
-    [:replied(_, _)] => @game.stage is :advising(_)  // With no mail, it's still the same letter.
-    else => false
-  }
-
-  blocks.push(if is_same_question { @question() } else { @waiting() })
+  blocks.push(if @pending() == asked { @question() } else { @waiting() })
   spaced(blocks)
+}
+
+fn Desk.narrate(edit self, event: Event) -> Text {
+  archive = @game.paper.archive
+  story = match event {
+    :printed(at) => "The Bugle goes to press.\n" + clippings.clipping(archive, at)
+    :replied(complaint, reply) => paragraph(clippings.reception(archive, complaint, reply))
+    :rejected(complaint, detail) => paragraph(clippings.rejection(archive, complaint, detail))
+    :rebuffed(complaint) => paragraph(clippings.rebuff(complaint))
+    :reported(report) => {
+      letter = result_letter(archive, report, @outcomes_shown)
+      @outcomes_shown.push(report.outcome)
+      if report.did_ask { spaced(["-- The mail --\n", letter]) } else { letter }
+    }
+    :mind_changed => stop_press(@game)
+  }
+
+  story + gain_line(event.gain())
 }
 
 fn gain_line(gain: Int) -> Text {
