@@ -36,7 +36,7 @@ data Plea { about: Int, was_accepted: Bool, at_complaint: Bool }
 data Repeat { reply: Text, typed: Text }
 
 // A letter with a result. `steps_off` is 0 if it went well, 1 if badly and 2 for a disaster.
-data Result { tags: List<Text>, advice: Text, steps_off: Int, blamed: Text? }
+data Result { tags: List<Text>, advice: Text, steps_off: Int, blamed: Text?, is_after_change: Bool }
 
 // What Mrs. Abbott says that the town cares about, as positions among a case's tags.
 data Secret { chief: Int, second: Int, third: Int }
@@ -45,7 +45,6 @@ type Scrapbook {
   town: u64,
   change_week: Int,
   has_changed: Bool = false,
-  former_results: List<Result> = [],  // Those that came before the change, once it has come.
   results: List<Result> = [],
   replies: List<Reply> = [],
   pleas: List<Plea> = [],
@@ -53,8 +52,6 @@ type Scrapbook {
   requests: List<Request> = [],
   topics: List<(Text, Text)> = [],  // Who has written about what, whether or not they asked.
   cuttings: List<Cutting> = [],
-  exceptions: List<(Text, Text)> = [],  // A ruling, and the tag that it doesn't apply to.
-  ignored: List<Text> = [],             // The rulings that were met with silence this week.
   subscribers: Int = 300,
   quoted: Int? = none,    // The cutting in the open complaint.
   accusation: Text = "",  // The latest one.
@@ -121,8 +118,17 @@ fn Scrapbook.tally(edit self, block: Str, gain: Int) {
 fn Scrapbook.latest(self) -> Cutting { @cuttings[@cuttings.size - 1] }
 
 fn Scrapbook.is_good_for(self, cutting: Cutting, tags: [Text]) -> Bool {
-  cutting.mark is none and not @exceptions.any(((ruling, tag)) => {
-    ruling == cutting.ruling and tags.has(tag) and not cutting.tags.has(tag)
+  cutting.mark is none and not @replies.any(reply => {
+    reply.ruling == cutting.ruling
+      and reply.said is :exception(tag)
+      and tags.has(tag)
+      and not cutting.tags.has(tag)
+  })
+}
+
+fn Scrapbook.was_ignored_this_week(self, cutting: Cutting) -> Bool {
+  @replies.any(reply => {
+    reply.ruling == cutting.ruling and reply.said == :silence and reply.week == @cuttings.size - 1
   })
 }
 
@@ -131,7 +137,7 @@ fn Scrapbook.is_contradicted(self, cutting: Cutting) -> Bool {
   cutting.advice != latest.advice
     and latest.tags.has(cutting.reason)
     and @is_good_for(cutting, latest.tags)
-    and not @ignored.has(cutting.ruling)
+    and not @was_ignored_this_week(cutting)
 }
 
 fn Scrapbook.score(self, cutting: Cutting, tags: [Text]) -> Int {
@@ -159,7 +165,6 @@ fn Scrapbook.note_reply(edit self, quoted: Int, typed: Str, reception: Str) {
     @tally(reception, -5)
     :withdrawal
   } else if typed == "s" {
-    @ignored.push(earlier.ruling)
     expect reception.starts_with("You say nothing.")
     @tally(reception, -10)
     :silence
@@ -179,7 +184,6 @@ fn Scrapbook.note_reply(edit self, quoted: Int, typed: Str, reception: Str) {
     expect reception.contains(
       "where {clause_of(earlier.reason)}, {earlier.advice}, except where {clause_of(tag)}."
     )
-    @exceptions.push((earlier.ruling, tag))
     :exception(tag)
   }
 
@@ -291,7 +295,13 @@ fn Scrapbook.note_result(edit self, block: Str, followed: Cutting) {
 
   steps_off = if story.is_disaster { 2 } else { story.regrets.size }
   blamed = story.regrets.first()
-  @results.push(Result { tags: tags_in(block), advice: followed.advice, steps_off, blamed })
+  @results.push(Result {
+    tags: tags_in(block),
+    advice: followed.advice,
+    steps_off,
+    blamed,
+    is_after_change: @has_changed,
+  })
 }
 
 // Nobody tells a story twice, or has two about a mother-in-law or two about a father-in-law.
@@ -327,7 +337,6 @@ fn Scrapbook.read(edit self, block: Str) {
   } else if block == "-- Stop press --" {
     expect not @has_changed and @cuttings.size + 1 == @change_week and @subscribers >= 200
     @has_changed = true
-    @former_results = replace(edit @results, [])
   } else if block.starts_with("Dear Neighbor,") {
     expect @requests.size == @cuttings.size
     @requests.push(read_request(block))
@@ -353,7 +362,6 @@ fn Scrapbook.read(edit self, block: Str) {
   } else if block.starts_with("The Bugle goes to press.") {
     expect position_in(block, ". To") == @cuttings.size
     @cuttings.push(read_cutting(block))
-    @ignored.clear()
     @tally(block, 0)
     expect @latest().tags.has(@latest().reason)
     expect @latest().writer == @asked().writer and @latest().tags == @asked().tags
@@ -550,12 +558,10 @@ fn read_secret(block: Str, lead: Str) -> Secret {
   secret
 }
 
-// The second mind follows from the first, which judged all that came before the change. Between
-// them, they decide every plea.
+// The second mind follows from the first. Between them, they decide every plea.
 fn Scrapbook.check_change(self, was: Secret, now: Secret) {
   ignored = [1, 2, 3, 4, 5].filter(at => at != was.chief and at != was.second and at != was.third)
   expect now == Secret { chief: ignored[Int(@town % 2)], second: was.chief, third: was.second }
-  for result in @former_results { was.check_result(result) }
   for plea in @pleas {
     cutting = @cuttings[plea.about]
     was_right = cutting.advice == advice_words[was.firmness(cutting.tags)]
@@ -594,11 +600,17 @@ fn Scrapbook.check_last_word(self, blocks: [Text]) {
   [totals, confession, send_off] = blocks.last_items(3) else panic("the last page is short")
   lead = if @has_changed { "Since the new minister, it is" } else { "What matters here is" }
   secret = read_secret(confession, lead)
-  if @has_changed {
-    @check_change(read_secret(confession, "What mattered here was"), secret)
+  first_secret = if @has_changed {
+    read_secret(confession, "What mattered here was")
+  } else {
+    secret
   }
 
-  for result in @results { secret.check_result(result) }
+  if @has_changed { @check_change(first_secret, secret) }
+  for result in @results {
+    judge = if result.is_after_change { secret } else { first_secret }
+    judge.check_result(result)
+  }
 
   served = every_case().count(tags => {
     @closest(tags) is some(at) and @cuttings[at].advice == advice_words[secret.firmness(tags)]
@@ -643,7 +655,7 @@ test "what's printed keeps to the rules, whatever the player does" (
 
 test "the audit meets exceptions, withdrawals and whole seasons" {
   books = List.filled_by(40, seed => audit(u64(seed), 0, u64(seed)))
-  expect books.sum(book => book.exceptions.size) > 40
+  expect books.sum(book => book.replies.count(reply => reply.said is :exception(_))) > 40
   expect books.any(book => book.cuttings.any(cutting => cutting.mark == :withdrawn))
   expect books.any(book => book.replies.any(reply => reply.said == :silence))
   expect books.any(book => book.cuttings.size == 12)
