@@ -32,32 +32,27 @@ type Said = exception(tag: Text) | withdrawal | silence | changed_times
 // A plea that was heard. It can only be checked once the town's secrets are out.
 data Plea { about: Int, was_accepted: Bool, at_complaint: Bool }
 
-// A reply that went to a later complainer, and the line that had just been typed.
-data Repeat { reply: Text, typed: Text }
-
 // A letter with a result. `steps_off` is 0 if it went well, 1 if badly and 2 for a disaster.
 data Result { tags: List<Text>, advice: Text, steps_off: Int, blamed: Text?, is_after_change: Bool }
 
 // What Mrs. Abbott says that the town cares about, as positions among a case's tags.
 data Secret { chief: Int, second: Int, third: Int }
 
+// The season so far, as it was printed.
 type Scrapbook {
   town: u64,
   change_week: Int,
   has_changed: Bool = false,
-  results: List<Result> = [],
+  subscribers: Int = 300,
+  requests: List<Request> = [],
+  cuttings: List<Cutting> = [],
   replies: List<Reply> = [],
   pleas: List<Plea> = [],
-  suggested: Int? = none,  // The cutting that the stop press gave as its example.
-  requests: List<Request> = [],
+  results: List<Result> = [],
   topics: List<(Text, Text)> = [],  // Who has written about what, whether or not they asked.
-  cuttings: List<Cutting> = [],
-  subscribers: Int = 300,
-  quoted: Int? = none,    // The cutting in the open complaint.
-  accusation: Text = "",  // The latest one.
-  for_all: Text? = none,  // What came after `all`, if that was taken this week.
-  repeats: List<Repeat> = [],
-  misfits: Int = 0,  // How many complainers asked in full, though there was a reply for all.
+  quoted: Int? = none,              // The cutting in the open complaint.
+  accusation: Text = "",            // The latest one.
+  for_all: Text? = none,            // What came after `all`, if that was taken this week.
 }
 
 fn between(text: Str, start: Str, end: Str) -> Text {
@@ -203,7 +198,6 @@ fn Scrapbook.note_complaint(edit self, at: Int, block: Str) {
   is_answered = @for_all is some(reply)
     and not (reply.to_int() is some(key) and earlier.tags.has(@latest().tags[key - 1]))
   expect block.ends_with(" asks the same about No. {at + 1}.") == is_answered
-  if @for_all is not none and not is_answered { @misfits += 1 }
   @quoted = at
   @accusation = block
 }
@@ -221,11 +215,10 @@ fn Scrapbook.speech(self) -> List<Text> {
 }
 
 // The paragraph that follows "asks the same" gives that same person the reply for all.
-fn Scrapbook.note_repeat(edit self, typed: Str, reception: Str) {
+fn Scrapbook.note_repeat(edit self, reception: Str) {
   reply = copy (@for_all else panic("nothing was said to all"))
   expect reception.contains(@accusation.cut_text(" asks the same").0)
   @note_reply(@quoted else panic("nobody complained"), reply, reception)
-  @repeats.push(Repeat { reply, typed })
 }
 
 fn Scrapbook.can_plead(self, at: Int) -> Bool {
@@ -330,7 +323,7 @@ fn check_analogy(block: Str, followed: Cutting) {
   expect block.contains("You told {followed.writer} \"{followed.advice}{bearing},")
 }
 
-fn Scrapbook.read(edit self, block: Str) {
+fn Scrapbook.read_block(edit self, block: Str) {
   if block.starts_with("== WEEK") {
     expect block.starts_with("== WEEK {@cuttings.size + 1} OF 12: {@subscribers} SUBSCRIBERS =")
     expect @has_changed == (0 < @change_week <= @cuttings.size + 1)
@@ -402,83 +395,40 @@ fn Scrapbook.count_readers(self, mail: [Text]) {
   expect readers == 2 or (readers < 2 and not is_all_covered)
 }
 
-// What the stop press says to type is heard as a plea, for the oldest column that isn't withdrawn.
-fn Scrapbook.try_suggestion(edit self, desk: Desk, notice: Str) {
-  var rehearsal = copy desk
-  expect rehearsal.respond(between(notice, ", type ", ".)")).starts_with("Mr. Grimsby ")
-
-  oldest = @cuttings.find_where(it => it.mark != :withdrawn) else panic("all are withdrawn")
-  expect notice.ends_with("(To say so of No. {oldest + 1}, type times {oldest + 1}.)")
-  @suggested = oldest
-}
-
-// Types a line, and reads all that comes back.
-fn Scrapbook.enter(edit self, edit desk: Desk, typed: Str) {
-  output = desk.respond(typed)
-  expect output.lines().all(line => line.size <= 78)
-  blocks = blocks_of(output)
+// Works out what a typed plea or reply should do, and checks that the page begins with that.
+fn Scrapbook.note_typed(edit self, typed: Str, page: [Text]) {
   if typed.starts_with("t") {
-    @note_plea(typed, blocks)
+    @note_plea(typed, page)
   } else if @quoted is some(at) {
-    @note_reply(at, typed.trim_prefix("all "), blocks[0])
+    @note_reply(at, typed.trim_prefix("all "), page[0])
     if @quoted is none and typed.strip_prefix("all ") is some(reply) { @for_all = reply }
   }
+}
 
-  for at, block in blocks {
-    if at > 0 and blocks[at - 1].contains(" asks the same about ") { @note_repeat(typed, block) }
-    @read(block)
+fn Scrapbook.read(edit self, page: [Text]) {
+  for at, block in page {
+    if at > 0 and page[at - 1].contains(" asks the same about ") { @note_repeat(block) }
+    @read_block(block)
     if block.contains("every bit as true") {
-      expect blocks[..at + 1].last_items(@speech().size) == @speech()
+      expect page[..at + 1].last_items(@speech().size) == @speech()
     }
   }
 
-  is_misfit = @for_all is not none and blocks.any(block => block.contains("every bit as true"))
-  expect blocks.count(block => block.contains("won't do for")) == if is_misfit { 1 } else { 0 }
+  is_misfit = @for_all is not none and page.any(block => block.contains("every bit as true"))
+  expect page.count(block => block.contains("won't do for")) == if is_misfit { 1 } else { 0 }
 
-  if blocks.find("-- Stop press --") is some(at) { @try_suggestion(desk, blocks[at + 1]) }
-  if blocks.has("-- The mail --") { @count_readers(blocks) }
-  if not desk.is_open() {
-    @check_reproaches(blocks)
-    @check_code(blocks)
-    @check_last_word(blocks)
-  }
-}
-
-// Answers the week's letter in one line or in two, and checks that this is what's printed.
-fn Scrapbook.advise(edit self, edit desk: Desk, edit rng: random.Rng) {
-  (advice, reason) = (rng.below(3), rng.below(6))
-  key = Char(u8('a' + advice))
-  if rng.below(2) == 0 {
-    @enter(edit desk, "{key}{reason + 1}")
-  } else {
-    @enter(edit desk, "{key}")
-    expect desk.respond("look").lower_ascii().contains("\"{advice_words[advice]}, because...\"")
-    @enter(edit desk, "{reason + 1}")
+  if page.find("-- Stop press --") is some(at) {
+    oldest = @cuttings.find_where(it => it.mark != :withdrawn) else panic("all are withdrawn")
+    expect page[at + 1].ends_with("(To say so of No. {oldest + 1}, type times {oldest + 1}.)")
   }
 
-  expect @latest().advice == advice_words[advice] and @latest().reason == @latest().tags[reason]
+  if page.has("-- The mail --") { @count_readers(page) }
 }
 
-// Pleads for some column, in order or not. Most mistaken pleas are dropped, so that seasons last.
-fn Scrapbook.plead(edit self, edit desk: Desk, edit rng: random.Rng) {
-  typed = if rng.below(3) == 0 { "t" } else { "times {rng.below(@cuttings.size + 2)}" }
-  var rehearsal = copy desk
-  if rehearsal.respond(typed).contains("not having it") and rng.below(4) > 0 { return }
-  @enter(edit desk, typed)
-}
-
-// An old letter, and all of the columns, still read as they first did.
-fn Scrapbook.look_back(self, edit desk: Desk, at: Int) {
-  blocks = blocks_of(desk.respond("read {at + 1}"))
-  expect blocks[0] == @requests[at].text and read_cutting(blocks[1]) == @cuttings[at]
-  columns = blocks_of(desk.respond("columns")).filter(block => block.starts_with("No. "))
-  expect columns.map(block => read_cutting(block)) == @cuttings
-}
-
-// `look` repeats all that the complainer came with, and then the clipping and the menu.
-fn Scrapbook.look_at_complaint(self, edit desk: Desk) {
-  blocks = blocks_of(desk.respond("look"))
-  expect blocks[..blocks.size - 2] == @speech()
+fn Scrapbook.check_last_page(self, page: [Text]) {
+  @check_reproaches(page)
+  @check_code(page)
+  @check_last_word(page)
 }
 
 fn Scrapbook.citation(self, at: Int) -> Text {
@@ -624,25 +574,127 @@ fn Scrapbook.check_last_word(self, blocks: [Text]) {
   expect @subscribers < 200 or @cuttings.size == 12
 }
 
-fn audit(town: u64, change_week: ChangeWeek, seed: u64, says_all: Bool = false) -> Scrapbook {
-  var desk = Desk.new(town, change_week), book = Scrapbook { town, change_week }
-  var rng = random.new(seed)
-  for block in blocks_of(desk.greeting()) { book.read(block) }
-  while desk.is_open() {
-    if not book.cuttings.is_empty() and rng.below(2) == 0 {
-      book.plead(edit desk, edit rng)
-    } else if book.quoted is none {
-      book.advise(edit desk, edit rng)
-    } else {
-      lead = if says_all and rng.below(2) == 0 { "all " } else { "" }
-      book.enter(edit desk, lead + ["1", "2", "3", "4", "5", "6", "w", "s"][rng.below(8)])
-    }
+// Someone who plays a season at random, and has the scrapbook check each page that comes back.
+type Audit {
+  desk: Desk,
+  rng: random.Rng,
+  book: Scrapbook,
+  page: List<Text> = [],  // What came back from the last line that was entered.
+  met: Coverage = Coverage {},
+}
 
-    if desk.is_open() { book.look_back(edit desk, rng.below(book.cuttings.size)) }
-    if desk.is_open() and book.quoted is not none { book.look_at_complaint(edit desk) }
+// The rarer things that an audit has met. Nothing is checked against these.
+type Coverage {
+  suggested: Int? = none,  // The cutting that the stop press gave as its example.
+  repeats: List<Repeat> = [],
+  misfits: Int = 0,  // How many complainers asked in full, though there was a reply for all.
+}
+
+// A reply that went to a later complainer, and the line that had just been typed.
+data Repeat { reply: Text, typed: Text }
+
+fn Coverage.note(edit self, typed: Str, for_all: Text?, page: [Text]) {
+  for block in page {
+    if block.contains("(To say so of ") { @suggested = position_in(block, ",") }
+    reply = for_all else continue
+    if block.contains(" asks the same about ") { @repeats.push(Repeat { reply, typed }) }
+    if block.contains("every bit as true") { @misfits += 1 }
+  }
+}
+
+fn audit(town: u64, change_week: ChangeWeek, seed: u64, says_all: Bool = false) -> Audit {
+  var season = Audit {
+    desk: Desk.new(town, change_week),
+    rng: random.new(seed),
+    book: Scrapbook { town, change_week },
   }
 
-  book
+  season.book.read(blocks_of(season.desk.greeting()))
+  while season.desk.is_open() {
+    season.make_move(says_all)
+    if season.desk.is_open() { season.look_around() }
+  }
+
+  season.book.check_last_page(season.page)
+  season
+}
+
+// Types a line, and reads all that comes back.
+fn Audit.enter(edit self, typed: Str) {
+  output = @desk.respond(typed)
+  expect output.lines().all(line => line.size <= 78)
+  @page = blocks_of(output)
+  @book.note_typed(typed, @page)
+  @met.note(typed, @book.for_all, @page)
+  @book.read(@page)
+}
+
+// Returns what a line would print, without making the move.
+fn Audit.rehearse(self, typed: Str) -> Text {
+  var rehearsal = copy @desk
+  rehearsal.respond(typed)
+}
+
+fn Audit.make_move(edit self, says_all: Bool) {
+  if not @book.cuttings.is_empty() and @rng.below(2) == 0 {
+    @plead()
+  } else if @book.quoted is none {
+    @advise()
+  } else {
+    lead = if says_all and @rng.below(2) == 0 { "all " } else { "" }
+    reply = ["1", "2", "3", "4", "5", "6", "w", "s"][@rng.below(8)]
+    @enter(lead + reply)
+  }
+}
+
+// Answers the week's letter in one line or in two, and checks that this is what's printed.
+fn Audit.advise(edit self) {
+  (advice, reason) = (@rng.below(3), @rng.below(6))
+  key = Char(u8('a' + advice))
+  if @rng.below(2) == 0 {
+    @enter("{key}{reason + 1}")
+  } else {
+    @enter("{key}")
+    expect @desk.respond("look").lower_ascii().contains("\"{advice_words[advice]}, because...\"")
+    @enter("{reason + 1}")
+  }
+
+  printed = @book.latest()
+  expect printed.advice == advice_words[advice] and printed.reason == printed.tags[reason]
+}
+
+// Pleads for some column, in order or not. Most mistaken pleas are dropped, so that seasons last.
+fn Audit.plead(edit self) {
+  typed = if @rng.below(3) == 0 { "t" } else { "times {@rng.below(@book.cuttings.size + 2)}" }
+  if @rehearse(typed).contains("not having it") and @rng.below(4) > 0 { return }
+  @enter(typed)
+}
+
+// Checks what can be asked for between moves.
+fn Audit.look_around(edit self) {
+  @look_back()
+  if @book.quoted is not none { @look_at_complaint() }
+  if @page.find("-- Stop press --") is some(at) { @try_suggestion(@page[at + 1]) }
+}
+
+// An old letter, and all of the columns, still read as they first did.
+fn Audit.look_back(edit self) {
+  at = @rng.below(@book.cuttings.size)
+  blocks = blocks_of(@desk.respond("read {at + 1}"))
+  expect blocks[0] == @book.requests[at].text and read_cutting(blocks[1]) == @book.cuttings[at]
+  columns = blocks_of(@desk.respond("columns")).filter(block => block.starts_with("No. "))
+  expect columns.map(block => read_cutting(block)) == @book.cuttings
+}
+
+// `look` repeats all that the complainer came with, and then the clipping and the menu.
+fn Audit.look_at_complaint(edit self) {
+  blocks = blocks_of(@desk.respond("look"))
+  expect blocks[..blocks.size - 2] == @book.speech()
+}
+
+// What the stop press says to type is heard as a plea.
+fn Audit.try_suggestion(self, notice: Str) {
+  expect @rehearse(between(notice, ", type ", ".)")).starts_with("Mr. Grimsby ")
 }
 
 test "what's printed keeps to the rules, whatever the player does" (
@@ -654,7 +706,7 @@ test "what's printed keeps to the rules, whatever the player does" (
 }
 
 test "the audit meets exceptions, withdrawals and whole seasons" {
-  books = List.filled_by(40, seed => audit(u64(seed), 0, u64(seed)))
+  books = List.filled_by(40, seed => audit(u64(seed), 0, u64(seed)).book)
   expect books.sum(book => book.replies.count(reply => reply.said is :exception(_))) > 40
   expect books.any(book => book.cuttings.any(cutting => cutting.mark == :withdrawn))
   expect books.any(book => book.replies.any(reply => reply.said == :silence))
@@ -664,14 +716,15 @@ test "the audit meets exceptions, withdrawals and whole seasons" {
 }
 
 test "the audit meets seasons that see the change, and seasons that end too soon" {
-  books = List.filled_by(44, seed => audit(u64(seed), 2 + seed % 11, u64(seed)))
+  audits = List.filled_by(44, seed => audit(u64(seed), 2 + seed % 11, u64(seed)))
+  books = audits.map(it => it.book)
   expect books.count(book => book.has_changed) > 10
-  expect Set.of(books.filter_map(book => book.suggested)).size >= 3
+  expect Set.of(audits.filter_map(it => it.met.suggested)).size >= 3
   expect books.any(book => not book.has_changed and book.cuttings.size + 1 == book.change_week)
 }
 
 test "the audit meets every kind of plea, and an outdated column that's later withdrawn" {
-  books = List.filled_by(60, seed => audit(u64(seed), 3 + seed % 4, u64(seed)))
+  books = List.filled_by(60, seed => audit(u64(seed), 3 + seed % 4, u64(seed)).book)
   pleas = books.flat_map(book => book.pleas)
   expect Set.of(pleas.map(plea => (plea.was_accepted, plea.at_complaint))).size == 4
   expect books.any(book => {
@@ -680,9 +733,9 @@ test "the audit meets every kind of plea, and an outdated column that's later wi
 }
 
 test "the audit meets every reply for all, and differences that don't fit everyone" {
-  books = List.filled_by(80, seed => audit(u64(seed), 3 + seed % 4, u64(seed), says_all: true))
-  repeats = books.flat_map(book => book.repeats)
+  audits = List.filled_by(80, seed => audit(u64(seed), 3 + seed % 4, u64(seed), says_all: true))
+  repeats = audits.flat_map(it => it.met.repeats)
   expect Set.of(repeats.map(it => it.reply)).size == 8
-  expect books.sum(book => book.misfits) > 5
+  expect audits.sum(it => it.met.misfits) > 5
   expect repeats.any(it => not it.typed.starts_with("all "))
 }
