@@ -38,6 +38,27 @@ data Result { tags: List<Text>, advice: Text, steps_off: Int, blamed: Text?, is_
 // What Mrs. Abbott says that the town cares about, as positions among a case's tags.
 data Secret { chief: Int, second: Int, third: Int }
 
+// The kinds of block that are known by their words, and where in the block those come. What's said
+// to a reply or a plea is known by what was typed.
+table Kind       | place: Place | words: Str {
+  misfit         | :anywhere    | "won't do for"
+  week           | :start       | "== WEEK"
+  stop_press     | :whole       | "-- Stop press --"
+  request        | :start       | "Dear Neighbor,"
+  advice_menu    | :start       | "What do you advise"
+  reason_menu    | :start       | "Which detail decided it?"
+  reply_menu     | :start       | "What is the difference?"
+  column         | :start       | "The Bugle goes to press."
+  accusation     | :anywhere    | "every bit as true"
+  same_question  | :anywhere    | " asks the same about "
+  clipping       | :start       | "You are shown the clipping."
+  mail           | :whole       | "-- The mail --"
+  writers_result | :anywhere    | "took your advice"
+  readers_result | :anywhere    | "without asking"
+}
+
+type Place = whole | start | anywhere
+
 // The season so far, as it was printed.
 type Scrapbook {
   town: u64,
@@ -70,6 +91,17 @@ fn tags_in(block: Str) -> List<Text> { between(block, "[", "]").split_text(", ")
 // Splits at blank lines, and undoes the wrapping.
 fn blocks_of(output: Str) -> List<Text> {
   output.split_text("\n\n").map(block => block.words().filter(word => word != "|").join(" "))
+}
+
+fn kind_of(block: Str) -> Kind? {
+  kinds = Kind.all.filter(kind => match kind.place {
+    :whole => block == kind.words
+    :start => block.starts_with(kind.words)
+    :anywhere => block.contains(kind.words)
+  })
+
+  expect kinds.size <= 1
+  kinds.first()
 }
 
 fn read_cutting(block: Str) -> Cutting {
@@ -214,13 +246,6 @@ fn Scrapbook.speech(self) -> List<Text> {
   [preface, @accusation]
 }
 
-// The paragraph that follows "asks the same" gives that same person the reply for all.
-fn Scrapbook.note_repeat(edit self, reception: Str) {
-  reply = copy (@for_all else panic("nothing was said to all"))
-  expect reception.contains(@accusation.cut_text(" asks the same").0)
-  @note_reply(@quoted else panic("nobody complained"), reply, reception)
-}
-
 fn Scrapbook.can_plead(self, at: Int) -> Bool {
   @has_changed
     and 1 <= at + 1 < @change_week
@@ -323,78 +348,6 @@ fn check_analogy(block: Str, followed: Cutting) {
   expect block.contains("You told {followed.writer} \"{followed.advice}{bearing},")
 }
 
-fn Scrapbook.read_block(edit self, block: Str) {
-  if block.starts_with("== WEEK") {
-    expect block.starts_with("== WEEK {@cuttings.size + 1} OF 12: {@subscribers} SUBSCRIBERS =")
-    expect @has_changed == (0 < @change_week <= @cuttings.size + 1)
-  } else if block == "-- Stop press --" {
-    expect not @has_changed and @cuttings.size + 1 == @change_week and @subscribers >= 200
-    @has_changed = true
-  } else if block.starts_with("Dear Neighbor,") {
-    expect @requests.size == @cuttings.size
-    @requests.push(read_request(block))
-    @note_story(@asked().writer, block)
-  } else if block.starts_with("What do you advise") {
-    choices = "a Let it go b Have a quiet word c Put your foot down"
-    expect block == "What do you advise {@asked().writer}? {choices}"
-  } else if block.starts_with("Which detail decided it?") {
-    expect block.ends_with("...\" {menu(@asked().tags)}")
-  } else if block.starts_with("What is the difference?") {
-    quoted = @quoted else panic("nobody complained")
-    expect block.contains(
-      "\"In {@asked().writer}'s case...\" {menu(@asked().tags)} w (withdraw No. {quoted + 1}) s"
-    )
-
-    plea = if @can_plead(quoted) {
-      " t (say that times have changed since No. {quoted + 1})"
-    } else {
-      ""
-    }
-
-    expect block.ends_with("silence){plea}")
-  } else if block.starts_with("The Bugle goes to press.") {
-    expect position_in(block, ". To") == @cuttings.size
-    @cuttings.push(read_cutting(block))
-    @tally(block, 0)
-    expect @latest().tags.has(@latest().reason)
-    expect @latest().writer == @asked().writer and @latest().tags == @asked().tags
-    expect @latest().subject == subject_told(@asked().text)
-  } else if block.contains("every bit as true") {
-    at = position_in(block, ",")
-    earlier = @cuttings[at]
-    expect block.contains("You told {earlier.writer}, in No. {at + 1}, \"{earlier.ruling}.\"")
-    expect block.contains("for {@latest().writer}, and yet now you say \"{@latest().advice}.\"")
-    @note_complaint(at, block)
-  } else if block.contains(" asks the same about ") {
-    @note_complaint(position_in(block, "."), block)
-  } else if block.starts_with("You are shown the clipping.") {
-    expect read_cutting(block) == @cuttings[@quoted else panic("nobody complained")]
-  } else if block == "-- The mail --" {
-    expect not @cuttings.any(cutting => @is_contradicted(cutting)) and @subscribers >= 200
-    @for_all = none
-  } else if block.contains("took your advice") {
-    expect block.starts_with("{@asked().writer} took") and tags_in(block) == @asked().tags
-    @note_result(block, @latest())
-  } else if block.contains("without asking") {
-    at = position_in(block, " without")
-    expect @closest(tags_in(block)) == at
-    check_analogy(block, @cuttings[at])
-    @note_story(block.cut_text(" followed No. ").0, between(block, "] ", " You told"))
-    @note_result(block, @cuttings[at])
-  }
-}
-
-// Two readers write, unless there's a kind of trouble for which nobody could find a column.
-fn Scrapbook.count_readers(self, mail: [Text]) {
-  readers = mail.count(block => block.contains("without asking"))
-  cases = every_case()
-  is_all_covered = detail_tags[0].all(trouble => {
-    cases.any(tags => tags[0] == trouble and @closest(tags) is not none)
-  })
-
-  expect readers == 2 or (readers < 2 and not is_all_covered)
-}
-
 // Works out what a typed plea or reply should do, and checks that the page begins with that.
 fn Scrapbook.note_typed(edit self, typed: Str, page: [Text]) {
   if typed.starts_with("t") {
@@ -405,24 +358,121 @@ fn Scrapbook.note_typed(edit self, typed: Str, page: [Text]) {
   }
 }
 
+// Checks each block of a page in turn, and notes what it adds to the season.
 fn Scrapbook.read(edit self, page: [Text]) {
   for at, block in page {
-    if at > 0 and page[at - 1].contains(" asks the same about ") { @note_repeat(block) }
-    @read_block(block)
-    if block.contains("every bit as true") {
-      expect page[..at + 1].last_items(@speech().size) == @speech()
+    match kind_of(block) else continue {
+      :week => @check_week(block)
+      :stop_press => @note_change(page[at + 1])
+      :request => @note_request(block)
+      :advice_menu => @check_advice_menu(block)
+      :reason_menu => expect block.ends_with("...\" {menu(@asked().tags)}")
+      :reply_menu => @check_reply_menu(block)
+      :column => @note_column(block)
+      :misfit => expect @for_all is not none and kind_of(page[at + 1]) == :accusation
+      :accusation => @note_accusation(block, page[..at])
+      :same_question => @note_repeat(block, page[at + 1])
+      :clipping => expect read_cutting(block) == @cuttings[@quoted else panic("nobody complained")]
+      :mail => @note_mail(page)
+      :writers_result => @note_writers_result(block)
+      :readers_result => @note_readers_result(block)
     }
   }
+}
 
-  is_misfit = @for_all is not none and page.any(block => block.contains("every bit as true"))
-  expect page.count(block => block.contains("won't do for")) == if is_misfit { 1 } else { 0 }
+fn Scrapbook.check_week(self, heading: Str) {
+  expect heading.starts_with("== WEEK {@cuttings.size + 1} OF 12: {@subscribers} SUBSCRIBERS =")
+  expect @has_changed == (0 < @change_week <= @cuttings.size + 1)
+}
 
-  if page.find("-- Stop press --") is some(at) {
-    oldest = @cuttings.find_where(it => it.mark != :withdrawn) else panic("all are withdrawn")
-    expect page[at + 1].ends_with("(To say so of No. {oldest + 1}, type times {oldest + 1}.)")
+// The change comes on time, and the notice suggests the oldest column that isn't withdrawn.
+fn Scrapbook.note_change(edit self, notice: Str) {
+  expect not @has_changed and @cuttings.size + 1 == @change_week and @subscribers >= 200
+  oldest = @cuttings.find_where(it => it.mark != :withdrawn) else panic("all are withdrawn")
+  expect notice.ends_with("(To say so of No. {oldest + 1}, type times {oldest + 1}.)")
+  @has_changed = true
+}
+
+fn Scrapbook.note_request(edit self, block: Str) {
+  expect @requests.size == @cuttings.size
+  @requests.push(read_request(block))
+  @note_story(@asked().writer, block)
+}
+
+fn Scrapbook.check_advice_menu(self, block: Str) {
+  choices = "a Let it go b Have a quiet word c Put your foot down"
+  expect block == "What do you advise {@asked().writer}? {choices}"
+}
+
+fn Scrapbook.check_reply_menu(self, block: Str) {
+  quoted = @quoted else panic("nobody complained")
+  expect block.contains(
+    "\"In {@asked().writer}'s case...\" {menu(@asked().tags)} w (withdraw No. {quoted + 1}) s"
+  )
+
+  plea = if @can_plead(quoted) {
+    " t (say that times have changed since No. {quoted + 1})"
+  } else {
+    ""
   }
 
-  if page.has("-- The mail --") { @count_readers(page) }
+  expect block.ends_with("silence){plea}")
+}
+
+fn Scrapbook.note_column(edit self, block: Str) {
+  expect position_in(block, ". To") == @cuttings.size
+  @cuttings.push(read_cutting(block))
+  @tally(block, 0)
+  expect @latest().tags.has(@latest().reason)
+  expect @latest().writer == @asked().writer and @latest().tags == @asked().tags
+  expect @latest().subject == subject_told(@asked().text)
+}
+
+// The accuser quotes both columns truly, after any word of why they ask in full.
+fn Scrapbook.note_accusation(edit self, block: Text, before: [Text]) {
+  at = position_in(block, ",")
+  earlier = @cuttings[at]
+  expect block.contains("You told {earlier.writer}, in No. {at + 1}, \"{earlier.ruling}.\"")
+  expect block.contains("for {@latest().writer}, and yet now you say \"{@latest().advice}.\"")
+  @note_complaint(at, block)
+  expect (before + [block]).last_items(@speech().size) == @speech()
+}
+
+// Someone "asks the same", and the next paragraph gives that same person the reply for all.
+fn Scrapbook.note_repeat(edit self, question: Str, reception: Str) {
+  at = position_in(question, ".")
+  @note_complaint(at, question)
+  reply = copy (@for_all else panic("nothing was said to all"))
+  expect reception.contains(question.cut_text(" asks the same").0)
+  @note_reply(at, reply, reception)
+}
+
+// The mail waits for every complaint to be settled. Two readers write, unless there's a kind of
+// trouble for which nobody could find a column.
+fn Scrapbook.note_mail(edit self, page: [Text]) {
+  expect not @cuttings.any(cutting => @is_contradicted(cutting)) and @subscribers >= 200
+  @for_all = none
+
+  readers = page.count(block => kind_of(block) == :readers_result)
+  cases = every_case()
+  is_all_covered = detail_tags[0].all(trouble => {
+    cases.any(tags => tags[0] == trouble and @closest(tags) is not none)
+  })
+
+  expect readers == 2 or (readers < 2 and not is_all_covered)
+}
+
+fn Scrapbook.note_writers_result(edit self, block: Str) {
+  expect block.starts_with("{@asked().writer} took") and tags_in(block) == @asked().tags
+  @note_result(block, @latest())
+}
+
+fn Scrapbook.note_readers_result(edit self, block: Str) {
+  at = position_in(block, " without")
+  expect @closest(tags_in(block)) == at
+  check_analogy(block, @cuttings[at])
+  @note_story(block.cut_text(" followed No. ").0, between(block, "] ", " You told"))
+  @note_result(block, @cuttings[at])
 }
 
 fn Scrapbook.check_last_page(self, page: [Text]) {
@@ -594,11 +644,13 @@ type Coverage {
 data Repeat { reply: Text, typed: Text }
 
 fn Coverage.note(edit self, typed: Str, for_all: Text?, page: [Text]) {
-  for block in page {
-    if block.contains("(To say so of ") { @suggested = position_in(block, ",") }
-    reply = for_all else continue
-    if block.contains(" asks the same about ") { @repeats.push(Repeat { reply, typed }) }
-    if block.contains("every bit as true") { @misfits += 1 }
+  for at, block in page {
+    match (kind_of(block), for_all) {
+      (some(:stop_press), _) => @suggested = position_in(page[at + 1], ",")
+      (some(:same_question), some(reply)) => @repeats.push(Repeat { reply, typed })
+      (some(:accusation), some(_)) => @misfits += 1
+      else => {}
+    }
   }
 }
 
