@@ -1,10 +1,4 @@
-import ./samples { archive_of, column }
-
-const promised = Situation { trouble: :borrowing, was_promised: true }
-const hard_up = Situation { trouble: :borrowing, was_promised: true, has_hard_times: true }
-
-// Mrs. Abbott was told to put her foot down, because a promise was made.
-fn abbott() -> Column { column(promised, :foot_down, :promise) }
+import ./samples { abbott, archive_of, challenged, column, hard_up, promised }
 
 test "nobody complains of an empty archive or a first column" {
   expect Archive.new().complaint() is none
@@ -33,8 +27,6 @@ test "the most similar case is quoted first" {
 test "of equally similar cases, the oldest is quoted first" {
   expect archive_of([abbott(), abbott(), column(hard_up, :let_go, :hardship)]).complaint() == 0
 }
-
-fn challenged() -> Archive { archive_of([abbott(), column(hard_up, :let_go, :hardship)]) }
 
 test "only the detail on which the cases differ is accepted" {
   detail = each(Detail.all)

@@ -1,20 +1,13 @@
-import ./samples { archive_of, column }
+import ./samples { challenged }
 
-const complaint = Complaint { writer: "Mr. Fenn", cited: 0 }
-
-fn challenged() -> Archive {
-  promised = Situation { trouble: :borrowing, was_promised: true }
-  var later = column(Situation { ..promised, has_hard_times: true }, :let_go, :hardship)
-  later.letter.writer = "Miss Crane"
-  archive_of([column(promised, :foot_down, :promise), later])
-}
+const complaint = Complaint { writer: "Miss Crane", cited: 0 }
 
 test "an accusation quotes the earlier column, and encloses it" {
   expect accusation(challenged(), complaint) == """
-    Mr. Fenn writes, in green ink:
+    Miss Crane writes, in green ink:
         You told Mrs. Abbott, in No. 1, "Put your foot down, because a promise was
-        made." That reason is every bit as true for Miss Crane, and yet now you
-        say "let it go." I should like to know the difference.
+        made." That reason is every bit as true for Mr. Fenn, and yet now you say
+        "let it go." I should like to know the difference.
 
     You are shown the clipping.
       | No. 1. To Mrs. Abbott, about the ladder.

@@ -1,14 +1,7 @@
-import ./samples { archive_of, column }
+import ./samples { abbott, archive_of, challenged, column, hard_up, promised }
 import ./situation { Situation }
 
-const promised = Situation { trouble: :borrowing, was_promised: true }
-const hard_up = Situation { trouble: :turns, was_promised: true, has_hard_times: true }
-
-fn challenged() -> Archive {
-  var later = column(hard_up, :let_go, :hardship)
-  later.letter.writer = "Mr. Fenn"
-  archive_of([column(promised, :foot_down, :promise), later])
-}
+const hard_up_over_turns = Situation { ..hard_up, trouble: :turns }
 
 fn flat_code(archive: Archive) -> Text { code_of_manners(archive).words().list().join(" ") }
 
@@ -17,7 +10,7 @@ test "the code begins blank" {
 }
 
 test "a distinction becomes an exception" {
-  var archive = challenged()
+  var archive = challenged(hard_up_over_turns)
   expect archive.distinguish(0, :trouble)
   expect code_of_manners(archive) == """
     == THE TUTTLE FALLS CODE OF MANNERS ==========================================
@@ -36,33 +29,33 @@ test "a distinction becomes an exception" {
 }
 
 test "a column that restates a rule joins its article, and is noted if it defies an exception" {
-  var archive = challenged()
+  var archive = challenged(hard_up_over_turns)
   expect archive.distinguish(0, :hardship)
-  archive.publish(column(hard_up, :foot_down, :promise))
+  archive.publish(column(hard_up_over_turns, :foot_down, :promise))
   code = flat_code(archive)
   expect code.contains("So told to Mrs. Abbott (No. 1), Mrs. Abbott (No. 3).")
   expect code.contains("\"let it go.\" But see No. 3.") and not code.contains("Article 3")
 }
 
 test "a withdrawn rule stays in the code, repealed until it's stated again" {
-  var archive = challenged()
+  var archive = challenged(hard_up_over_turns)
   archive.withdraw(0)
   expect flat_code(archive).contains("Article 1 (repealed). Where a promise was made")
   expect flat_code(archive).contains("(No. 1, withdrawn). - Taken back when Mr. Fenn (No. 2)")
-  archive.publish(column(promised, :foot_down, :promise))
+  archive.publish(abbott())
   expect not flat_code(archive).contains("repealed")
 }
 
 test "silence is recorded too" {
-  var archive = challenged()
+  var archive = challenged(hard_up_over_turns)
   archive.keep_silent(0)
   expect flat_code(archive).contains("\"let it go.\" No difference from No. 1 was shown.")
 }
 
 test "a departure that was explained to one accuser isn't called unexplained" {
-  also_hard_up = column(Situation { ..hard_up, is_habit: true }, :foot_down, :promise)
-  var archive = archive_of([column(promised, :foot_down, :promise), also_hard_up])
-  archive.publish(column(hard_up, :let_go, :hardship))
+  also_hard_up = column(Situation { ..hard_up_over_turns, is_habit: true }, :foot_down, :promise)
+  var archive = archive_of([abbott(), also_hard_up])
+  archive.publish(column(hard_up_over_turns, :let_go, :hardship))
   expect archive.distinguish(0, :hardship)
   archive.keep_silent(1)
   expect flat_code(archive).contains(
@@ -73,7 +66,7 @@ test "a departure that was explained to one accuser isn't called unexplained" {
 }
 
 test "an outdated column is marked wherever it's cited, and repeals an article that has no other" {
-  var archive = challenged()
+  var archive = challenged(hard_up_over_turns)
   archive.keep_silent(0)
   archive.outdate(1)
   code = flat_code(archive)
@@ -83,16 +76,15 @@ test "an outdated column is marked wherever it's cited, and repeals an article t
 }
 
 test "an outdated column no longer defies an exception" {
-  var archive = challenged()
+  var archive = challenged(hard_up_over_turns)
   expect archive.distinguish(0, :hardship)
-  archive.publish(column(hard_up, :foot_down, :promise))
+  archive.publish(column(hard_up_over_turns, :foot_down, :promise))
   archive.outdate(2)
   expect not flat_code(archive).contains("But see")
 }
 
 test "an outdated column whose rule is taken back is marked withdrawn, and keeps its note" {
-  stated = column(promised, :foot_down, :promise)
-  var archive = archive_of([stated, stated, column(hard_up, :let_go, :hardship)])
+  var archive = archive_of([abbott(), abbott(), column(hard_up_over_turns, :let_go, :hardship)])
   archive.outdate(0)
   expect not flat_code(archive).contains("repealed")
   archive.withdraw(1)
@@ -111,18 +103,17 @@ type Steps = List<Step> where it.size <= 20
 test "an article is restored by just the columns that stand, if it was ever taken back" (
   steps: Steps,
 ) {
-  stated = column(promised, :foot_down, :promise)
-  var archive = archive_of([stated]), standing: List<Size> = [0], was_taken_back = false
+  var archive = archive_of([abbott()]), standing: List<Size> = [0], was_taken_back = false
   for step in steps {
     match step {
       :state => {
         standing.push(archive.columns.size)
-        archive.publish(stated)
+        archive.publish(abbott())
       }
       :depart(answer) => {
         // The exception that one departure makes doesn't cover the others.
         case = if answer == :distinguish {
-          hard_up
+          hard_up_over_turns
         } else {
           Situation { ..promised, is_habit: true }
         }

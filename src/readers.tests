@@ -1,8 +1,4 @@
-import ./samples { archive_of, column }
-
-const promised = Situation { trouble: :borrowing, was_promised: true }
-
-fn abbott() -> Column { column(promised, :foot_down, :promise) }
+import ./samples { abbott, archive_of, column, hard_up, promised }
 
 test "with nothing printed, there's nothing to follow" (reader: Situation) {
   expect closest(Archive.new(), reader) is none
@@ -37,13 +33,12 @@ test "the newest of equally close columns is followed" {
 }
 
 test "readers respect exceptions and withdrawals" {
-  hard_up = Situation { trouble: :turns, was_promised: true, has_hard_times: true, is_public: true }
-  var archive = archive_of([abbott(), column(hard_up, :let_go, :gossip)])
-  reader = Situation { ..promised, has_hard_times: true }
-  expect closest(archive, reader) == 0
+  talked_about = Situation { ..hard_up, trouble: :turns, is_public: true }
+  var archive = archive_of([abbott(), column(talked_about, :let_go, :gossip)])
+  expect closest(archive, hard_up) == 0
 
   if each(true, false) { expect archive.distinguish(0, :hardship) } else { archive.withdraw(0) }
-  expect closest(archive, reader) == 1
+  expect closest(archive, hard_up) == 1
 }
 
 test "readers pass over an outdated column, even in its very case, and follow others like it" {

@@ -1,11 +1,9 @@
 import ./phrasebook { Story, contradictions, story_told }
-import ./samples { archive_of, column }
+import ./samples { abbott, archive_of, column, promised }
 import ./scenes { Scene, all_scenes }
 import ./situation { Situation }
 
-const promised = Situation { trouble: :borrowing, was_promised: true }
-
-fn printed() -> Archive { archive_of([column(promised, :foot_down, :promise)]) }
+fn printed() -> Archive { archive_of([abbott()]) }
 
 fn reader(situation: Situation) -> Letter {
   Letter { ..column(situation, :let_go, :habit).letter, writer: "Mr. Fenn" }
