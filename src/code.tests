@@ -1,9 +1,9 @@
-import ./samples { abbott, archive_of, challenged, column, hard_up, promised }
+import ./samples { abbott, archive_of, challenged, column, hard_up, promised, unwrapped }
 import ./situation { Situation }
 
 const hard_up_over_turns = Situation { ..hard_up, trouble: :turns }
 
-fn flat_code(archive: Archive) -> Text { code_of_manners(archive).words().list().join(" ") }
+fn flat_code(archive: Archive) -> Text { unwrapped(code_of_manners(archive)) }
 
 test "the code begins blank" {
   expect flat_code(Archive.new()).contains("The page is blank.")

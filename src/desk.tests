@@ -1,12 +1,24 @@
+import ./samples { unwrapped }
+
 const puzzlement = "The typesetter can't use that here."
 
-// In this town, the first two letters have the kind of trouble in common, and differ on promise.
-fn accused() -> Desk {
-  var desk = Desk.new(7)
-  _ = desk.respond("c1")
-  expect desk.respond("a1").contains("You told Mrs. Abbott, in No. 1,")
+// Returns the desk after each word of `lines` has been typed as a line of its own.
+fn played(town: u64, change_week: ChangeWeek, lines: Str) -> Desk {
+  var desk = Desk.new(town, change_week)
+  for line in lines.words() { _ = desk.respond(line) }
   desk
 }
+
+// Mrs. Yoder is quoting No. 1. The two cases share the kind of trouble, and differ on promise.
+fn accused() -> Desk { played(7, usual_change_week, "c1 a1") }
+
+// Plays these lines in town 7, which changes its mind before week 2. There, "a4" is right for the
+// first letter before the change, and wrong for it after.
+fn after_change(lines: Str) -> Desk { played(7, 2, lines) }
+
+// Mrs. Okafor is quoting No. 2. Behind her are Mr. Novak with No. 1, which differs from the new
+// case in details 1, 3, 4 and 5, and Mrs. Delgado with No. 3, which differs in 2, 3, 4 and 6.
+fn with_queue(lines: Str = "") -> Desk { played(12, usual_change_week, "b2 a5 a1 c1 {lines}") }
 
 test "advice can be changed until it has a reason" {
   var desk = Desk.new(7), direct = Desk.new(7)
@@ -16,6 +28,11 @@ test "advice can be changed until it has a reason" {
   printed = desk.respond("3")
   expect printed.contains("| Put your foot down, because a promise was made.")
   expect printed.contains("WEEK 2 OF 12") and printed == direct.respond("c3")
+}
+
+test "a change of tune brings a complaint" {
+  var desk = played(7, usual_change_week, "c1")
+  expect desk.respond("a1").contains("You told Mrs. Abbott, in No. 1,")
 }
 
 test "a line that doesn't suit the moment changes nothing" {
@@ -54,7 +71,7 @@ test "resigning closes the desk and prints the code, but not the town's secret" 
   var desk = accused()
   page = desk.respond("quit")
   expect page.contains("Article 1.") and not desk.is_open()
-  expect not page.words().list().join(" ").contains("What matters here")
+  expect not unwrapped(page).contains("What matters here")
 }
 
 test "no line upsets the desk" (town: u64, lines: List<Text>) {
@@ -69,10 +86,6 @@ test "whoever shares a bedroom under a mother-in-law's portrait isn't a Miss" {
   week = desk.respond("3").cut_text("WEEK 3").1 else panic("the week didn't end")
   expect week.contains("My mother-in-law") and not week.contains("-- Miss ")
 }
-
-// Plays these lines in town 7, which changes its mind before week 2. There, "a4" is right for the
-// first letter before the change, and wrong for it after.
-fn after_change(lines: Str) -> Desk { played(7, 2, lines) }
 
 test "a plea leaves the letter, and any advice that awaits its reason, as they were" {
   var desk = after_change(each("a4 b", "c1 b"))
@@ -127,16 +140,6 @@ test "help lists both forms of the plea" {
   expect lines.any(it => it.starts_with("times 3 ")) and lines.any(it => it.starts_with("t "))
   expect lines.all(it => it.size <= 78)
 }
-
-fn played(town: u64, change_week: ChangeWeek, lines: Str) -> Desk {
-  var desk = Desk.new(town, change_week)
-  for line in lines.words() { _ = desk.respond(line) }
-  desk
-}
-
-// Mrs. Okafor is quoting No. 2. Behind her are Mr. Novak with No. 1, which differs from the new
-// case in details 1, 3, 4 and 5, and Mrs. Delgado with No. 3, which differs in 2, 3, 4 and 6.
-fn with_queue(lines: Str = "") -> Desk { played(12, 7, "b2 a5 a1 c1 {lines}") }
 
 test "with nobody else waiting, or if it's turned down, all is just the reply" {
   var desk = accused(), plain = accused()

@@ -1,17 +1,16 @@
 import ./game { Game }
 import ./phrasebook { detail_meant }
-
-fn flat(text: Str) -> Text { text.words().list().join(" ") }
+import ./samples { unwrapped }
 
 test "someone who resigns gets the code and a count, and isn't told the town's secret" {
-  page = flat(farewell(Game.new(7).paper, none))
+  page = unwrapped(farewell(Game.new(7).paper, none))
   expect page.contains("CODE OF MANNERS") and page.contains("with 300 subscribers")
   expect page.ends_with("give the right advice for 0.")
 }
 
 test "a season that ends reveals what the town cares about" (seed: u64, ending: Ending) {
   paper = Game.new(seed).paper
-  page = flat(farewell(paper, ending))
+  page = unwrapped(farewell(paper, ending))
   expect page.contains("What matters here is {question(paper.town.chief)}.")
   expect page.contains("tide tables") == (ending == :dropped)
 }

@@ -1,5 +1,5 @@
 import ./phrasebook { Story, contradictions, story_told }
-import ./samples { abbott, archive_of, column, promised }
+import ./samples { abbott, archive_of, column, promised, unwrapped }
 import ./scenes { Scene, all_scenes }
 import ./situation { Situation }
 
@@ -12,7 +12,7 @@ fn reader(situation: Situation) -> Letter {
 test "a reader names the column, and says what was done and what was overlooked" {
   letter = reader(Situation { trouble: :turns, was_promised: true })
   report = Report { letter, did_ask: false, followed: 0, outcome: :terribly(:first_time) }
-  expect result_letter(printed(), report, []).words().list().join(" ")
+  expect unwrapped(result_letter(printed(), report, []))
     == [
       "Mr. Fenn followed No. 1 without asking. It was a disaster.",
       "[taking turns, first time, a promise, good times, nothing owed, private]",
@@ -55,7 +55,7 @@ fn mail(scene: Scene, advice: Advice, outcome: Outcome, did_ask: Bool, turn: Siz
   letter = Letter { ..reader(Situation { trouble: scene.trouble }), scene }
   archive = archive_of([column(promised, advice, :promise)])
   report = Report { letter, did_ask, followed: 0, outcome }
-  result_letter(archive, report, List.filled(turn, outcome)).words().list().join(" ")
+  unwrapped(result_letter(archive, report, List.filled(turn, outcome)))
 }
 
 test "in every story, a writer does what was advised, and is glad if it went well" {

@@ -30,3 +30,6 @@ pub fn challenged(case: Situation = hard_up) -> Archive {
   later.letter.writer = "Mr. Fenn"
   archive_of([abbott(), later])
 }
+
+// Puts printed text on one line, so that a test needn't know where it wraps.
+pub fn unwrapped(text: Str) -> Text { text.words().list().join(" ") }
