@@ -329,7 +329,7 @@ fn Paper.go_on(edit self, move: Event) -> (List<Event>, Stage) {
 
   if @charge(move.gain()) is :dropped { return ([move], :over(:dropped)) }
   if @archive.complaint() is some(cited) {
-    return ([move], :defending(Complaint { writer: @post.stickler(), cited }))
+    return ([move], :defending(Complaint { writer: @post.complainer(), cited }))
   }
 
   var events = reports(edit @post, @archive, @town)

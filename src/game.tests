@@ -22,7 +22,7 @@ type Rota { names: List<Text>, stories: List<Scene>, turn: Int = 0, sent: List<L
 fn Rota.new(post: Post) -> Rota {
   var for_names = copy post, for_stories = copy post
   Rota {
-    names: List.filled_by(200, _ => for_names.stickler()),
+    names: List.filled_by(200, _ => for_names.complainer()),
     stories: List.filled_by(24, _ => for_stories.reader((_, _) => true).scene),
   }
 }

@@ -12,6 +12,10 @@ pub data Letter {
   wording: Size = 0,
 } where situation.trouble == scene.trouble
 
+// The least common multiple of the sizes of the lists below. The wordings repeat after this many,
+// so one that's drawn from below it favors no sentence.
+pub const wording_cycle = 420
+
 // These sentences go into every story, so they mustn't say where anyone is or what season it is.
 const hard_times: List<Text> = [
   "I should say that <he> has been short of money since the spring.",

@@ -31,11 +31,16 @@ test "no two situations get the same letter, and no blank is left unfilled" {
   }
 }
 
+const sentence_lists = [hard_times, good_times, favor_owed, nothing_owed, private, public]
+
+test "every list of sentences comes round a whole number of times in a cycle of wordings" {
+  expect wording_cycle % each(sentence_lists).size == 0
+}
+
 // Every letter that can be written about a story.
 fn all_letters(scene: Scene) -> List<Letter> {
   // No list of sentences is longer than this, so these wordings reach them all.
-  lists = [hard_times, good_times, favor_owed, nothing_owed, private, public]
-  wordings = lists.map(it => it.size).max() else 0
+  wordings = sentence_lists.map(it => it.size).max() else 0
   all_situations().filter(it => it.trouble == scene.trouble).flat_map(situation => {
     List.filled_by(wordings, wording => {
       Letter { writer: "Mr. Pruitt", offender: "Lee", scene, situation, wording }

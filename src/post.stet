@@ -1,6 +1,6 @@
 // Makes up the people who write in, and their troubles.
 import random
-import ./letter { Letter }
+import ./letter { Letter, wording_cycle }
 import ./scenes { Scene, all_scenes, ladder }
 import ./situation { Situation, all_situations }
 
@@ -13,6 +13,10 @@ const townspeople: List<Text> = [
   "Coach Dill", "Mrs. Haverty", "Mr. Ostrander", "Mrs. Lum", "Major Peavey", "Mrs. Finch",
   "Mr. Baptiste",
 ]
+
+// This many of them are set aside to ask for advice, one for each week, so that nobody asks twice.
+// Mrs. Abbott takes the first week and leaves one spare, but another number would rename everyone.
+const asker_count = 12
 
 const mens_names: List<Text> = [
   "Walt", "Earl", "Vernon", "Chester", "Homer", "Lyle", "Otis", "Floyd", "Gus", "Norman", "Clyde",
@@ -69,14 +73,14 @@ pub fn Post.new(take rng: random.Rng) -> Post {
   }
 
   people = rng.sample(townspeople, townspeople.size)
-  askers = shuffled(copy people[..12], edit rng)
-  readers = shuffled(copy people[12..], edit rng)
+  askers = shuffled(copy people[..asker_count], edit rng)
+  readers = shuffled(copy people[asker_count..], edit rng)
   var untold = all_scenes.filter(scene => scene != ladder)
   rng.shuffle(edit untold)
   readers_scenes = shuffled(all_scenes, edit rng)
   men = shuffled(mens_names, edit rng)
   women = shuffled(womens_names, edit rng)
-  first_wording = rng.below(420)
+  first_wording = rng.below(wording_cycle)
   Post { rng, askers, readers, untold, readers_scenes, men, women, first_wording }
 }
 
@@ -146,8 +150,8 @@ fn repeats(earlier: Letter, letter: Letter) -> Bool {
   letter.writer == earlier.writer and (letter.scene == earlier.scene or is_same_parent)
 }
 
-// Returns the name of someone who reads the column closely.
-pub fn Post.stickler(edit self) -> Text { @readers.deal() }
+// Returns the name of the next to complain, and uses up their turn.
+pub fn Post.complainer(edit self) -> Text { @readers.deal() }
 
 // Passes over whoever would have been the next to write in or to complain.
 pub fn Post.skip_turn(edit self) { _ = @readers.deal() }

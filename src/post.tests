@@ -12,7 +12,7 @@ test "Mrs. Abbott writes first, and a season's writers and scenes are all differ
   for _ in 1..12 { letters.push(post.any_request()) }
   writers = Set.of(letters.map(it => it.writer))
   expect writers.size == 12 and Set.of(letters.map(it => it.scene.subject)).size == 12
-  for _ in 0..20 { expect not writers.has(post.stickler()) }
+  for _ in 0..20 { expect not writers.has(post.complainer()) }
 }
 
 test "a wanted situation is chosen whenever there is one" (seed: u64) {
@@ -69,18 +69,18 @@ test "a reader is passed over for the same story or the same parent, and for not
   var post = Post.new(random.new(1))
   names = copy post.readers.cards
   expect post.signer(first) == names[0]
-  for _ in 1..names.size { _ = post.stickler() }
+  for _ in 1..names.size { _ = post.complainer() }
 
   turn = if is_repeat { 1 } else { 0 }
-  expect post.signer(second) == names[turn] and post.stickler() == names[turn + 1]
+  expect post.signer(second) == names[turn] and post.complainer() == names[turn + 1]
 }
 
 test "several readers in a row can be passed over" {
   var post = Post.new(random.new(1))
   names = copy post.readers.cards
   for subject in ["the kitchen", "the portrait", "the kitchen"] { _ = post.signer(subject) }
-  for _ in 3..names.size { _ = post.stickler() }
-  expect post.signer("the portrait") == names[3] and post.stickler() == names[4]
+  for _ in 3..names.size { _ = post.complainer() }
+  expect post.signer("the portrait") == names[3] and post.complainer() == names[4]
 }
 
 test "a story is marked as being about a parent just when it says so" {
