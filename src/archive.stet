@@ -121,6 +121,14 @@ pub spec fn only_adds(was: Archive, now: Archive) -> Bool {
 
 pub fn Archive.new() -> Archive { Archive {} }
 
+// The column that was printed last. Claims use this too, so it has one of its own.
+pub fn Archive.latest(self) -> read Column {
+  require not @columns.is_empty()
+  claim @columns.last() == result
+
+  @columns[@columns.size - 1]
+}
+
 pub fn Archive.publish(edit self, take column: Column) {
   claim @columns == old @columns + [old column]
   claim @replies == old @replies
@@ -190,33 +198,33 @@ pub fn Archive.is_departure(self, at: Int) -> Bool {
   // There are just four excuses for a change of tune.
   claim if 0 <= at < @columns.size - 1 {
     result
-      == (is_fair_accusation(@columns[at], @columns[@columns.size - 1])
+      == (is_fair_accusation(@columns[at], @latest())
         and not was_taken_back(self, at)
         and not was_outdated(self, at)
-        and not was_distinguished(self, at, @columns[@columns.size - 1].letter.situation)
+        and not was_distinguished(self, at, @latest().letter.situation)
         and not was_ignored_this_week(self, at))
   }
 
   // A fair accusation can only be escaped by a reply about that very rule.
   claim if 0 <= at < @columns.size - 1 and @replies.all(it => it.rule != @columns[at].rule()) {
-    result == is_fair_accusation(@columns[at], @columns[@columns.size - 1])
+    result == is_fair_accusation(@columns[at], @latest())
   }
 
   claim if result {
     0 <= at < @columns.size - 1
-      and is_fair_accusation(@columns[at], @columns[@columns.size - 1])
+      and is_fair_accusation(@columns[at], @latest())
       and not @is_retired(at)
   }
 
-  latest = @columns.size - 1
-  if not (0 <= at < latest) { return false }
+  challenged = @columns.size - 1
+  if not (0 <= at < challenged) { return false }
   rule = @columns[at].rule()
-  situation = @columns[latest].letter.situation
-  rule.advice != @columns[latest].advice
+  situation = @latest().letter.situation
+  rule.advice != @latest().advice
     and situation.has(rule.fact)
     and @stands(at, situation)
     and not @replies.any(reply => {
-      reply.defense is :silence and reply.rule == rule and reply.challenged == latest
+      reply.defense is :silence and reply.rule == rule and reply.challenged == challenged
     })
 }
 
@@ -226,7 +234,7 @@ pub fn Archive.complaint(self) -> Size? {
   claim (result is none) == every at in 0..@columns.size { not @is_departure(at) }
   claim if result is some(at) { @is_departure(at) }
   claim if result is some(at) {
-    at < @columns.size - 1 and is_fair_accusation(@columns[at], @columns[@columns.size - 1])
+    at < @columns.size - 1 and is_fair_accusation(@columns[at], @latest())
   }
 
   claim if result is some(at) { is_most_alike(self, at, @columns.size) }
@@ -279,18 +287,15 @@ pub spec fn is_fair_accusation(earlier: Column, later: Column) -> Bool {
 pub fn Archive.differs_from_latest(self, at: Size, detail: Detail) -> Bool {
   require at < @columns.size
 
-  not @columns[at].letter.situation.has(@columns[@columns.size - 1].letter.situation.fact(detail))
+  not @columns[at].letter.situation.has(@latest().letter.situation.fact(detail))
 }
 
 // Answers a complaint by naming a difference between the two cases. Returns whether it's accepted.
 pub fn Archive.distinguish(edit self, cited: Size, detail: Detail) -> Bool {
   proved require @is_departure(cited)
   claim @columns == old @columns
-  claim result == situation.differ(
-    @columns[cited].letter.situation,
-    @columns[@columns.size - 1].letter.situation,
-    detail,
-  )
+  claim result
+    == situation.differ(@columns[cited].letter.situation, @latest().letter.situation, detail)
   claim if result { not @is_departure(cited) } else { @replies == old @replies }
   claim if result {
     @replies.last() is some(reply)
@@ -301,7 +306,7 @@ pub fn Archive.distinguish(edit self, cited: Size, detail: Detail) -> Bool {
   }
 
   if not @differs_from_latest(cited, detail) { return false }
-  fact = @columns[@columns.size - 1].letter.situation.fact(detail)
+  fact = @latest().letter.situation.fact(detail)
   @replies.push(@reply(cited, :distinction(fact)))
   true
 }

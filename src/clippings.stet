@@ -82,7 +82,7 @@ const demands: List<Text> = [
 
 pub fn accusation(archive: Archive, complaint: Complaint) -> Text {
   earlier = archive.columns[complaint.cited]
-  latest = archive.columns[archive.columns.size - 1]
+  latest = archive.latest()
   turn = archive.replies.size
   words = "You told {earlier.letter.writer}, in {number(complaint.cited)}, \"{ruling(earlier)}\" "
     + "That reason is every bit as true for {latest.letter.writer}, and yet now you say "

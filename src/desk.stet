@@ -244,8 +244,7 @@ fn Desk.question(self) -> Text {
         + Advice.all.map(it => "  {advice_key(it)}  {capitalized(it.words)}\n").join("")
     }
     :defending(complaint) => {
-      columns = @game.paper.archive.columns
-      letter = columns[columns.size - 1].letter
+      letter = @game.paper.archive.latest().letter
       quoted = clippings.number(complaint.cited)
       plea = if @game.can_plead(complaint.cited) {
         "  t  (say that times have changed since {quoted})\n"

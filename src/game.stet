@@ -158,7 +158,7 @@ pub fn Game.repeat(edit self, answer: Answer) -> List<Event> {
     answer is :distinguish(detail)
       and not differ(
         was.columns[open.cited].letter.situation,
-        was.columns[was.columns.size - 1].letter.situation,
+        was.latest().letter.situation,
         detail,
       )
   }

@@ -77,9 +77,8 @@ fn play(seed: u64, style: Style, change_week: ChangeWeek = usual_change_week) ->
         game.advise(advice, reason)
       }
       :defending(complaint) => {
-        columns = game.paper.archive.columns
-        then = columns[complaint.cited].letter.situation
-        now = columns[columns.size - 1].letter.situation
+        then = game.paper.archive.columns[complaint.cited].letter.situation
+        now = game.paper.archive.latest().letter.situation
         if style == :wise { details = [town.chief, town.second, town.third] }
         found = details.first_where(it => then.fact(it) != now.fact(it))
         game.answer(if found is some(detail) { :distinguish(detail) } else { :withdraw })

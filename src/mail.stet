@@ -16,9 +16,8 @@ pub fn reports(edit post: Post, archive: Archive, town: Town) -> List<Event> {
   claim is_mail(result, archive)
   claim post.sent == (old post).sent + readers_letters(result)
 
-  latest = archive.columns.size - 1
-  answered = archive.columns[latest]
-  var events: List<Event> = [follow(answered.letter, true, latest, archive, town)]
+  from_writer = follow(archive.latest().letter, true, archive.columns.size - 1, archive, town)
+  var events: List<Event> = [from_writer]
   for _ in 0..readers_per_week {
     letter = post.reader((scene, situation) => is_likely_reader(scene, situation, archive))
     if closest(archive, letter.situation) is some(at) {
