@@ -32,10 +32,7 @@ pub type Archive { pub readonly columns: List<Column> = [], pub readonly replies
   claim every reply in @replies { is_sound(reply, @columns) }
   claim never_pays_twice(@replies)
   // What was printed never changes.
-  claim every method { @columns.size >= (old @columns).size }
-  claim every method { @columns[..(old @columns).size] == old @columns }
-  claim every method { @replies.size >= (old @replies).size }
-  claim every method { @replies[..(old @replies).size] == old @replies }
+  claim every method { only_adds(old self, self) }
 
 // Unless it's a plea, the reply answers a fair accusation. Any distinction that it draws is real.
 spec fn is_sound(reply: Reply, columns: [Column]) -> Bool {
@@ -196,24 +193,18 @@ pub fn Archive.stands(self, at: Int, situation: Situation) -> Bool {
 // Whether the latest column departs from the one at `at`, and no reply has dealt with that.
 pub fn Archive.is_departure(self, at: Int) -> Bool {
   // There are just four excuses for a change of tune.
-  claim if 0 <= at < @columns.size - 1 {
-    result
-      == (is_fair_accusation(@columns[at], @latest())
-        and not was_taken_back(self, at)
-        and not was_outdated(self, at)
-        and not was_distinguished(self, at, @latest().letter.situation)
-        and not was_ignored_this_week(self, at))
-  }
+  claim result
+    == (0 <= at < @columns.size - 1
+      and is_fair_accusation(@columns[at], @latest())
+      and not was_taken_back(self, at)
+      and not was_outdated(self, at)
+      and not was_distinguished(self, at, @latest().letter.situation)
+      and not was_ignored_this_week(self, at))
 
-  // A fair accusation can only be escaped by a reply about that very rule.
+  // A fair accusation can only be escaped by a reply about that very rule. This doesn't rest on how
+  // the excuses are defined, so it would catch one that reached too far.
   claim if 0 <= at < @columns.size - 1 and @replies.all(it => it.rule != @columns[at].rule()) {
     result == is_fair_accusation(@columns[at], @latest())
-  }
-
-  claim if result {
-    0 <= at < @columns.size - 1
-      and is_fair_accusation(@columns[at], @latest())
-      and not @is_retired(at)
   }
 
   challenged = @columns.size - 1
@@ -233,10 +224,6 @@ pub fn Archive.is_departure(self, at: Int) -> Bool {
 pub fn Archive.complaint(self) -> Size? {
   claim (result is none) == every at in 0..@columns.size { not @is_departure(at) }
   claim if result is some(at) { @is_departure(at) }
-  claim if result is some(at) {
-    at < @columns.size - 1 and is_fair_accusation(@columns[at], @latest())
-  }
-
   claim if result is some(at) { is_most_alike(self, at, @columns.size) }
 
   latest = try @columns.last()

@@ -25,10 +25,8 @@ pub fn closest(archive: Archive, situation: Situation) -> Size? {
   claim (result is none) == every at in 0..count { not is_usable(archive, at, situation) }
   claim if result is some(chosen) { is_closest(archive, chosen, situation, count) }
 
-  // Nobody follows advice that hasn't been printed, or has been taken back or outdated.
-  claim if result is some(chosen) { chosen < count and not archive.is_retired(chosen) }
-
-  // A reader whose very case has been answered is never sent to some other case.
+  // A reader whose very case has been answered is never sent to some other case. This doesn't rest
+  // on the scoring, so it would catch a bad change to that.
   claim every at in 0..count {
     if archive.columns[at].letter.situation == situation and not archive.is_retired(at) {
       result is some(chosen) and archive.columns[chosen].letter.situation == situation
