@@ -25,30 +25,28 @@ None.
 13. The stop press only suggests a plea that I'm allowed to make. Its example is the oldest column
     that isn't withdrawn, even if that plea would fail.
 14. In a season, no reader sends in the same story twice, or two about a mother-in-law, or two about
-    a father-in-law. A reader who would is passed over: the next in turn who wouldn't signs that same
-    letter, and the turns go on from there. Different people may share a story.
+    a father-in-law. A reader who would is passed over: the next in turn who wouldn't signs that
+    same letter, and the turns go on from there. Different people may share a story.
 
 ## Other rules
+These are the ones that neither SPEC.md nor README.md gives.
 
-### Letters, and the right advice
-- No request for advice repeats an earlier one's story or situation. Every second one is a case that
-  the columns so far get wrong or don't reach when it's chosen, unless no story that's left has one.
+### The right advice
 - The town's chief detail counts two and its other two count one each, when they point toward
   firmness. A total of 0 or 1 calls for letting it go, 2 for a quiet word, and more for a foot down.
   No town cares which kind of trouble it is.
 
 ### Complaints
-- Complaints come one at a time, beginning with the old case that's most like the new one, and with
-  the oldest in a tie.
 - A precedent reaches across kinds of trouble: a reason given about a ladder can be quoted about an
   in-law. The kind of trouble is one of the details, so "that was a ladder" is a true distinction.
 - A reply is about a rule, which is a reason with its advice. A withdrawal takes back every earlier
   column that states it. An exception limits every column that states it, even a later one, unless
   that column's own case has the excepted fact.
-- In the cases that an exception covers, readers pass over those columns, and any advice is excused.
-  It stays in force even if the column that prompted it is withdrawn.
-- After a false distinction, the same person asks again. After silence, both columns stand, and the
-  old one can be quoted in another week. The code names both, and a later reply doesn't erase that.
+- An exception excuses any advice in the cases that it covers, and stays in force even if the column
+  that prompted it is withdrawn.
+- A withdrawn rule comes back into force if a later column states it again.
+- After silence, both columns stand, and the old one can be quoted in another week. The code names
+  both, and a later reply doesn't erase that.
 
 ### Saying it once
 - At a complaint, `all` can come before `1` to `6`, `w`, `withdraw`, `s` or `silence`. Anything else
@@ -66,7 +64,7 @@ None.
   behind", even if nobody is. `look` repeats it with the speech, but a repeated menu doesn't.
 
 ### The mail
-- Each week the writer and two readers report, after that week's complaints are settled.
+- The week's writer reports first, and then two readers.
 - A column scores one point for each detail that it shares with a reader, or four for its stated
   reason. The reader follows the highest, and the newest in a tie, but nothing below four points.
 - A reader whose story has been in the paper has details that make that column the closest, unless
@@ -80,8 +78,7 @@ None.
   doesn't.
 
 ### The town changes its mind
-- The change comes once, after the mail and before the chosen week's letter is picked, and is
-  announced once. A season that has ended by then never sees it.
+- The change comes after the mail and before the next letter is chosen, and is announced once.
 - A `--change` that's out of range is refused with exit 2. If the option was given, the closing line
   repeats it.
 - Of the two details that the town ignored, other than the kind of trouble, one becomes its chief:
@@ -90,27 +87,23 @@ None.
 - From then on the new mind judges all mail, whichever column was followed, decides which letters
   are hard, and gives the last page's count. Mrs. Abbott tells both minds. Exceptions and
   withdrawals stay in force.
-- After the change, the player can plead that times have changed for a column that was printed
-  before it and is neither withdrawn nor outdated. Any other plea gets the typesetter's refusal, at
-  no cost.
+- A plea that isn't allowed gets the typesetter's refusal, at no cost.
 - While a letter waits, Mr. Grimsby answers the plea. The letter, and any advice that awaits its
   reason, stay as they were.
-- At a complaint, only the quoted column can be pleaded for, by `t` or by `times` with its number,
-  and the complainer answers. The menu offers `t` only when it can be used.
-- An accepted plea settles the complaint, and outdates that column alone. Others that state its rule
-  still stand, and may be quoted next. After a refused plea, nothing goes into the code, and the
-  same question is asked again.
+- At a complaint, `times` with the quoted column's number is the same as `t`, and the complainer
+  answers. The menu offers `t` only when it can be used.
+- An accepted plea settles the complaint, but another column that states the same rule may be quoted
+  next. After a refused plea, nothing goes into the code, and the same question is asked again.
 - In the code, an outdated column counts as withdrawn, but it's marked "outdated". Its article gains
   a note, and notes are in the order that they were made. If a later withdrawal takes back its rule,
   it's marked "withdrawn" instead, and the note stays.
 
 ### Subscribers, and the last page
-- The paper starts with 300 subscribers. The right advice wins 10, advice that's one step off loses
-  5, and the opposite advice loses 15. A false distinction or a withdrawal loses 5, and silence 10.
-  An accepted plea wins 5, and a refused one loses 10.
+- The right advice wins 10 subscribers, advice that's one step off loses 5, and the opposite advice
+  loses 15. A false distinction or a withdrawal loses 5, and silence 10. An accepted plea wins 5,
+  and a refused one loses 10.
 - The editor looks after each plea or reply, repeated or not, and after the whole of a week's mail,
   so a good letter can make up for a bad one, but not for a reply. Below 200 the column is dropped
   at once, even with a letter unanswered: any other complainers go unheard, and no more mail comes.
 - A full season's send-off gets better at 300, 420 and 520 subscribers.
-- The end of the input resigns, like `quit`. That prints the code and how many troubles the columns
-  get right, but not what the town cares about, or used to.
+- The last page says how many troubles the columns get right, even after resigning.

@@ -102,6 +102,16 @@ test "a season is the same each time that these lines are typed over and over" w
   check_season(options, "{lines} ".replace(" ", "\n").repeat(12), digest)
 }
 
+test "the example in README.md" with scenarios {
+  excerpt = """
+    Mrs. Yoder compares the two: "a promise" then, "no promise" now. "Well, that
+    is a difference." It goes into the code: where it is a matter of borrowing,
+    put your foot down, except where nothing was promised.
+    """
+
+  check_season("--town 7", "c1\na1\n3\nquit\n", "b860cf78ca76fdef", excerpt)
+}
+
 // Typed lines
 
 test "help, the code, the columns and a look are there before anything is printed" with scenarios {
