@@ -84,9 +84,9 @@ These are the ones that neither SPEC.md nor README.md gives.
 - Of the two details that the town ignored, other than the kind of trouble, one becomes its chief:
   the earlier in the menu if the town's number is even, and the later if it's odd. Then come the old
   chief and the old second. The old third stops counting.
-- From then on the new mind judges all mail, whichever column was followed, decides which letters
-  are hard, and gives the last page's count. Mrs. Abbott tells both minds. Exceptions and
-  withdrawals stay in force.
+- From then on the new mind judges all mail, whichever column was followed. It also decides which
+  cases the columns get wrong, both for choosing letters and for the last page's count. Mrs. Abbott
+  tells both minds. Exceptions and withdrawals stay in force.
 - A plea that isn't allowed gets the typesetter's refusal, at no cost.
 - While a letter waits, Mr. Grimsby answers the plea. The letter, and any advice that awaits its
   reason, stay as they were.
